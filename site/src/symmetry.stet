@@ -55,6 +55,19 @@ pub fn Portion.shows(self, point: Point) -> Bool {
   point.x <= 0 and (self == :half or point.y <= 0)
 }
 
+// Whether a shown point lies on a line that the portion shares with its copies.
+pub fn Portion.has_on_edge(self, point: Point) -> Bool {
+  @shows(point) and (point.x == 0 or (self == :quarter and point.y == 0))
+}
+
+// Flips the portion over onto itself. This is all that separates mirroring it from turning it.
+pub fn Portion.flip(self, point: Point) -> Point {
+  match self {
+    :half => Point { x: point.x, y: -point.y }
+    :quarter => Point { x: point.y, y: point.x }
+  }
+}
+
 // The part that a point lies in, which is none if the point is shown.
 pub fn Portion.part_at(self, point: Point) -> Part? {
   claim (result is none) == @shows(point)
