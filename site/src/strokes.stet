@@ -1,0 +1,61 @@
+// Turns kolams into SVG path data.
+//
+// Halfway between two sides of a dot, a line always runs at 45 degrees. Every stroke starts and
+// ends at such a place, so strokes join smoothly whatever is chosen in the gaps.
+import ./grid { Grid, Point }
+import ./kolam { Choice, Kolam }
+import ./loops { Arc, Side }
+import ./symmetry { Portion }
+
+// A step on the grid is this long in a drawing.
+pub const unit = 10
+
+const bend = "A7.07 7.07 0 0"
+
+pub fn place(point: Point) -> Text { "{point.x * unit} {point.y * unit}" }
+
+// How far a grid's drawing reaches from its middle, with a margin round the lines.
+pub fn extent(grid: Grid) -> Int { (grid.reach + 1) * unit * 7 / 6 }
+
+pub fn view_box(grid: Grid) -> Text {
+  "{-extent(grid)} {-extent(grid)} {2 * extent(grid)} {2 * extent(grid)}"
+}
+
+// Each dot is a stroke of no length, which a round cap makes into a disc.
+pub fn dots(grid: Grid) -> Text { grid.dots().map(dot => "M{place(dot)}h0").join("") }
+
+// The lines of the portion that's shown.
+pub fn portion(kolam: Kolam, shown: Portion) -> Text {
+  pieces(kolam.grid, (_, beside) => if shown.shows(beside) { kolam.at(beside) } else { none })
+}
+
+// The lines beside each dot, wherever `choice_at` gives a choice for that dot and a point beside
+// it.
+pub fn pieces(grid: Grid, choice_at: fn(Point, Point) -> Choice?) -> Text {
+  var path = ""
+  for dot in grid.dots() {
+    for side in Side.all {
+      choice = choice_at(dot, side.of(dot)) else continue
+      path.add(piece(dot, side, choice))
+    }
+  }
+
+  path
+}
+
+// Of a crossing, this draws the half that's nearer to the dot.
+fn piece(dot: Point, side: Side, choice: Choice) -> Text {
+  start = middle(Arc { dot, toward: side, is_clockwise: true })
+  end = middle(Arc { dot, toward: side, is_clockwise: false })
+  match choice {
+    :cross => "M{start}L{place(side.of(dot))}L{end}"
+    :turn => "M{start}{bend} 1 {end}"
+  }
+}
+
+fn middle(arc: Arc) -> Text {
+  from = arc.reversed().toward
+  x = arc.dot.x * unit + (from.dx + arc.toward.dx) * unit / 2
+  y = arc.dot.y * unit + (from.dy + arc.toward.dy) * unit / 2
+  "{x} {y}"
+}
