@@ -48,6 +48,13 @@ pub fn Puzzle.of(sketch: Kolam, symmetry: Symmetry) -> Puzzle? {
   Puzzle { symmetry, target: complete(sketch, symmetry) }
 }
 
+// Whether this point is a gap that the learner has to fill in.
+pub fn Puzzle.hides(self, point: Point) -> Bool {
+  @target.grid.has_gap(point) and not @symmetry.portion.shows(point)
+}
+
+pub fn Puzzle.hidden_gaps(self) -> List<Point> { @symmetry.portion.hidden_gaps(@target.grid) }
+
 // Copies a kolam's shown portion onto the rest of its grid.
 pub fn complete(kolam: Kolam, symmetry: Symmetry) -> Kolam {
   claim result.grid == kolam.grid
