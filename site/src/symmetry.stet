@@ -105,6 +105,16 @@ pub fn Symmetry.source(self, point: Point) -> Point {
   part.move(@method).inverse().apply(point)
 }
 
+// The shown point that would be copied here by someone who mirrored in place of a turn, or turned
+// in place of a mirror. Doing that twice gets the far quarter right, so there it's for doing it once.
+pub fn Symmetry.mistaken_source(self, point: Point) -> Point {
+  claim if @portion.part_at(point) is some(part) and part != :bottom_right {
+    part.move(@method.other()).apply(result) == point
+  }
+
+  @portion.flip(@source(point))
+}
+
 // Whether a move mirrors or turns is told from what it does to the corner of a clock face that
 // runs from twelve to three. A turn leaves that running clockwise, and a mirror reverses it.
 spec fn keeps_clockwise(move: Move) -> Bool {

@@ -1,0 +1,55 @@
+// Compares a finished kolam with its target, and works out what went wrong.
+import ./grid { Point }
+import ./kolam { Kolam }
+import ./puzzle { Puzzle, complete }
+import ./symmetry { Part, Symmetry }
+
+// A mix-up is the choice that a mirror in place of a turn would give, or a turn in place of a
+// mirror. A slip is wrong either way.
+pub type Fault = mix_up | slip
+
+// A part is swapped if all of it is what the other method gives.
+pub type Verdict = right | swapped | flawed(mix_ups: Int, slips: Int)
+
+// The gaps that were chosen wrongly, in reading order.
+pub fn mistakes(puzzle: Puzzle, drawn: Kolam) -> List<Point> {
+  claim every gap: Point {
+    result.has(gap) == (puzzle.hides(gap) and drawn.at(gap) != puzzle.target.at(gap))
+  }
+
+  puzzle.hidden_gaps().filter(gap => drawn.at(gap) != puzzle.target.at(gap))
+}
+
+// Why a gap that's wrong is wrong.
+pub fn fault_at(puzzle: Puzzle, drawn: Kolam, gap: Point) -> Fault {
+  if follows_other_method(puzzle, drawn, gap) { :mix_up } else { :slip }
+}
+
+pub fn verdict(puzzle: Puzzle, drawn: Kolam, part: Part) -> Verdict {
+  portion = puzzle.symmetry.portion
+  gaps = puzzle.hidden_gaps().filter(gap => portion.part_at(gap) == part)
+  wrong = mistakes(puzzle, drawn).filter(gap => portion.part_at(gap) == part)
+  if wrong.is_empty() { return :right }
+  if gaps.all(gap => follows_other_method(puzzle, drawn, gap)) { return :swapped }
+
+  mix_ups = wrong.count(gap => fault_at(puzzle, drawn, gap) == :mix_up)
+  :flawed(mix_ups, wrong.size - mix_ups)
+}
+
+fn follows_other_method(puzzle: Puzzle, drawn: Kolam, gap: Point) -> Bool {
+  drawn.at(gap) == puzzle.target.at(puzzle.symmetry.mistaken_source(gap))
+}
+
+// Someone who carries out the stated symmetry faithfully is never marked wrong.
+pub proof fn the_stated_method_passes(puzzle: Puzzle) {
+  claim mistakes(puzzle, complete(puzzle.target, puzzle.symmetry)).is_empty()
+}
+
+// Someone who uses the other method throughout never passes, and each of their mistakes is put
+// down to that.
+pub proof fn the_other_method_is_caught(puzzle: Puzzle) {
+  spec other = Symmetry { ..puzzle.symmetry, method: puzzle.symmetry.method.other() }
+  spec drawn = complete(puzzle.target, other)
+  claim not mistakes(puzzle, drawn).is_empty()
+  claim every gap in mistakes(puzzle, drawn) { fault_at(puzzle, drawn, gap) == :mix_up }
+}
