@@ -1,8 +1,7 @@
 import ./board { Board }
-import ./generator
-import ./symmetry { Symmetry }
-
-const first = generator.generate(:octagon, Symmetry { portion: :half, method: :turning }, 1)
+import ./controls { Controls }
+import ./game
+import ./wording
 
 view Page() {
   <div class="page">
@@ -12,6 +11,13 @@ view Page() {
         <p>"See one part of the pattern. Turn or mirror it in your mind, and draw the rest."</p>
       </hgroup>
     </header>
-    <main class="practice"><Board puzzle={first}/></main>
+    <main class="practice">
+      <Board/>
+      <div class="stack">
+        <h2>{wording.title(game.puzzle.symmetry)}</h2>
+        <p>{wording.instruction(game.puzzle.symmetry)}</p>
+        <Controls/>
+      </div>
+    </main>
   </div>
 }

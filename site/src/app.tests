@@ -1,9 +1,44 @@
 import test_tabs { css, open_tab }
+import ./learner { crosses, gap, open_lesson, path, turns_in_row }
 
 with test_tabs
 
-test "the page opens on a grid with one portion drawn" {
+test "a first visit opens on the first lesson, with its right half to fill" {
   tab = open_tab("/")
-  expect tab.count(css(".board .dots")) == 1
-  expect tab.count(css(".board .shown")) == 1
+  expect tab.is_visible("Mirror") and tab.is_visible("5 of 5 gaps left")
+  expect path(tab, ".shown") != "" and path(tab, ".chosen") == ""
+  expect tab.count(css(".gap[data-state=open]")) == 5
+}
+
+test "a link opens its own pattern, and a broken one opens the first lesson" {
+  tab = open_lesson(6, pattern: 77)
+  expect tab.is_visible("Quarter turn") and tab.is_visible("16 of 16 gaps left")
+  expect path(tab, ".shown") == path(open_lesson(6, pattern: 77), ".shown")
+  expect open_lesson(13).is_visible("Mirror")
+}
+
+test "pressing a gap makes its lines cross, then turn, then cross again" {
+  tab = open_lesson(1)
+  for is_crossing in [true, false, true] {
+    tab.click(gap(1, -2))
+    expect crosses(path(tab, ".chosen"), 1, -2) == is_crossing
+    expect turns_in_row(path(tab, ".chosen"), 1, -2) == not is_crossing
+    expect tab.is_visible("4 of 5 gaps left")
+  }
+
+  expect tab.name_of(gap(1, -2)) == "Row 1, between columns 2 and 3: cross"
+}
+
+test "crossing the rest keeps a turn, and is undone in one step" {
+  tab = open_lesson(1)
+  expect tab.is_disabled("Undo")
+  tab.right_click(gap(1, 0))
+  tab.click("Cross the rest")
+  expect tab.is_visible("Every gap is filled.")
+  expect turns_in_row(path(tab, ".chosen"), 1, 0) and crosses(path(tab, ".chosen"), 2, 1)
+
+  tab.click("Undo")
+  expect tab.is_visible("4 of 5 gaps left")
+  tab.click("Undo")
+  expect path(tab, ".chosen") == "" and tab.is_disabled("Undo")
 }

@@ -6,3 +6,4 @@
 }
 
 svg { display: block; width: 100% }
+.rim { opacity: 0.13 }

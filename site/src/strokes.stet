@@ -2,6 +2,7 @@
 //
 // Halfway between two sides of a dot, a line always runs at 45 degrees. Every stroke starts and
 // ends at such a place, so strokes join smoothly whatever is chosen in the gaps.
+import ./attempt { Attempt }
 import ./grid { Grid, Point }
 import ./kolam { Choice, Kolam }
 import ./loops { Arc, Side }
@@ -29,9 +30,29 @@ pub fn portion(kolam: Kolam, shown: Portion) -> Text {
   pieces(kolam.grid, (_, beside) => if shown.shows(beside) { kolam.at(beside) } else { none })
 }
 
+// The lines in the gaps that have been chosen. Once a dot has no open gap, its rim is drawn too.
+pub fn chosen(attempt: Attempt) -> Text {
+  grid = attempt.puzzle.target.grid
+  open = attempt.open_gaps()
+  pieces(grid, (dot, beside) => {
+    if grid.has_gap(beside) or attempt.puzzle.symmetry.portion.shows(beside) {
+      attempt.choices.get(beside)
+    } else if Side.all.any(side => open.has(side.of(dot))) {
+      none
+    } else {
+      :turn
+    }
+  })
+}
+
+// The turns round the outside, which every kolam on this grid has.
+pub fn rim(grid: Grid) -> Text {
+  pieces(grid, (_, beside) => if grid.has_gap(beside) { none } else { :turn })
+}
+
 // The lines beside each dot, wherever `choice_at` gives a choice for that dot and a point beside
 // it.
-pub fn pieces(grid: Grid, choice_at: fn(Point, Point) -> Choice?) -> Text {
+fn pieces(grid: Grid, choice_at: fn(Point, Point) -> Choice?) -> Text {
   var path = ""
   for dot in grid.dots() {
     for side in Side.all {

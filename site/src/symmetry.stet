@@ -106,7 +106,8 @@ pub fn Symmetry.source(self, point: Point) -> Point {
 }
 
 // The shown point that would be copied here by someone who mirrored in place of a turn, or turned
-// in place of a mirror. Doing that twice gets the far quarter right, so there it's for doing it once.
+// in place of a mirror. Doing that twice gets the far quarter right, so there it's for doing it
+// once.
 pub fn Symmetry.mistaken_source(self, point: Point) -> Point {
   claim if @portion.part_at(point) is some(part) and part != :bottom_right {
     part.move(@method.other()).apply(result) == point

@@ -1,0 +1,33 @@
+.gap {
+  position: absolute;
+  z-index: 1;
+  aspect-ratio: 1;
+  height: auto;
+  min-width: 0;
+  min-height: 0;
+  padding: 0;
+  border-radius: 0;
+  outline: none;
+  background: none;
+  transform: translate(-50%, -50%) rotate(45deg);
+  cursor: pointer;
+  touch-action: manipulation;
+  -webkit-tap-highlight-color: transparent;
+}
+
+.gap::before, .gap::after {
+  content: "";
+  position: absolute;
+  border-radius: 50%;
+  transition: opacity 0.15s, background 0.15s;
+}
+
+/* One disc lights up under the pointer or the focus, and the other marks a gap that's still open. */
+.gap::before { inset: 10% }
+.gap::after { inset: 33%; border: 2px solid var(--turmeric); background: #ffc53d30; opacity: 0 }
+.gap[data-state="open"]::after { opacity: 0.9 }
+.gap:focus-visible::before { outline: 2px solid var(--flour); background: #fff2 }
+
+@media (hover: hover) {
+  .gap:hover::before { background: #fff2 }
+}
