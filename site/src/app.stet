@@ -1,6 +1,7 @@
 import ./board { Board }
 import ./controls { Controls }
 import ./game
+import ./outcome { Drawing, Outcome }
 import ./wording
 
 view Page() {
@@ -16,7 +17,11 @@ view Page() {
       <div class="stack">
         <h2>{wording.title(game.puzzle.symmetry)}</h2>
         <p>{wording.instruction(game.puzzle.symmetry)}</p>
-        <Controls/>
+        match game.stage {
+          :filling => <Controls/>
+          :drawing => <Drawing/>
+          :marked => <Outcome/>
+        }
       </div>
     </main>
   </div>

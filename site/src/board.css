@@ -7,3 +7,21 @@
 
 svg { display: block; width: 100% }
 .rim { opacity: 0.13 }
+
+[data-stage="drawing"] .finished path { animation: linear both; animation-duration: inherit }
+[data-stage="drawing"] .finished .line { stroke-dasharray: 1 2; animation-name: draw }
+
+[data-stage="drawing"] .finished .fingertip {
+  stroke: var(--turmeric);
+  stroke-width: 3;
+  stroke-dasharray: 0 2;
+  animation-name: lead;
+}
+
+@keyframes draw { from { stroke-dashoffset: 1 } }
+@keyframes lead { to { stroke-dashoffset: -1 } }
+
+/* A right answer is colored in. The even-odd rule fills just the cells that hold a dot. */
+.color { fill: #e98a15; fill-rule: evenodd; opacity: 0 }
+.solved .color { opacity: 0.8; transition: opacity 1.2s }
+.solved :global(.guides) { opacity: 0; transition: opacity 1.2s }

@@ -6,16 +6,34 @@ import ./strokes
 
 pub view Board() {
   live grid = game.puzzle.target.grid
-  live symmetry = game.puzzle.symmetry
 
-  <div class="board floor">
+  <div class="board floor" data-stage={game.stage.name} class.solved={game.is_solved}>
     <svg viewBox={strokes.view_box(@grid)} aria-hidden="true">
-      <Guides symmetry={@symmetry} extent={strokes.extent(@grid)}/>
+      <Guides symmetry={game.puzzle.symmetry} extent={strokes.extent(@grid)}/>
+      if game.stage == :filling { <Unfinished/> } else { <Finished/> }
       <path class="dots" d={strokes.dots(@grid)}/>
-      <path class="flour rim" d={strokes.rim(@grid)}/>
-      <path class="flour shown" d={strokes.portion(game.puzzle.target, @symmetry.portion)}/>
-      <path class="flour chosen" d={strokes.chosen(game.attempt)}/>
     </svg>
-    <GapButtons/>
+    if game.stage == :filling { <GapButtons/> }
   </div>
+}
+
+view Unfinished() {
+  live target = game.puzzle.target
+
+  <path class="flour rim" d={strokes.rim(@target.grid)}/>
+  <path class="flour shown" d={strokes.portion(@target, game.puzzle.symmetry.portion)}/>
+  <path class="flour chosen" d={strokes.chosen(game.attempt)}/>
+}
+
+// Each loop is said to be 1 long, so that one animation of its dashes draws any of them.
+view Finished() {
+  live paths = game.lines.map(line => strokes.whole_loop(line))
+
+  <path class="color" d={@paths.join("")}/>
+  <g class="finished" style.animation-duration="{game.drawing_time.ms()}ms">
+    for i, path in @paths key i {
+      <path class="flour line" d={path} pathLength="1"/>
+      if game.stage == :drawing { <path class="flour fingertip" d={path} pathLength="1"/> }
+    }
+  </g>
 }

@@ -21,5 +21,8 @@ pub view Controls() {
         <Icon name={icons.x}/>"Cross the rest"
       </button>
     </div>
+    <button class="primary" disabled={game.gaps_left > 0} on.click={game.finish()}>
+      "Draw the line"
+    </button>
   </section>
 }

@@ -5,14 +5,28 @@ import ./attempt { Attempt }
 import ./grid { Point }
 import ./kolam { Choice }
 import ./lessons { Lesson, Pattern }
+import ./loops
+import ./marking
+
+pub type Stage = filling | drawing | marked
 
 pub var pattern = linked_pattern() else any_pattern(1)
 pub var attempt = Attempt(@pattern.puzzle())
+pub var stage = Stage.filling
 var history = undo.History<Attempt>.new()
 
 pub live puzzle = @attempt.puzzle
 pub live gaps_left = @attempt.open_gaps().size
 pub live can_undo = @history.can_undo()
+
+// The learner's own kolam, once they've handed it in.
+pub live drawn = if @stage == :filling { none } else { @attempt.finished() }
+pub live lines = @drawn.map(kolam => loops.trace(kolam)) else []
+pub live mistakes = @drawn.map(kolam => marking.mistakes(@puzzle, kolam)) else []
+pub live is_solved = @stage == :marked and @mistakes.is_empty()
+
+// The loops are drawn together, so the longest one sets the time.
+pub live drawing_time = 1.5s + 25ms * (@lines.map(line => line.size).max() else 0)
 
 fn linked_pattern() -> Pattern? {
   Pattern.parse(try router.query("lesson"), try router.query("pattern"))
@@ -21,7 +35,9 @@ fn linked_pattern() -> Pattern? {
 fn any_pattern(lesson: Lesson) -> Pattern { Pattern { lesson, seed: Random.below(lessons.seeds) } }
 
 pub fn choose(gap: Point, choice: Choice?) {
-  @history.change(edit @attempt, attempt => attempt.choose(gap, choice))
+  var next = @attempt
+  next.choose(gap, choice)
+  step_to(next)
 }
 
 // An open gap is crossed first, since most gaps are.
@@ -30,7 +46,39 @@ pub fn toggle(gap: Point) {
 }
 
 pub fn cross_the_rest() {
-  @history.change(edit @attempt, attempt => attempt.cross_the_rest())
+  var next = @attempt
+  next.cross_the_rest()
+  step_to(next)
 }
 
-pub fn take_back() { @history.undo(edit @attempt) }
+fn step_to(take next: Attempt) {
+  if @stage != :filling or next == @attempt { return }
+  @history.record(replace(edit @attempt, next))
+}
+
+pub fn take_back() {
+  if @stage == :filling { @history.undo(edit @attempt) }
+}
+
+pub fn finish() {
+  if @stage != :filling or @gaps_left > 0 { return }
+  @stage = if Window.matches_media("(prefers-reduced-motion)") { :marked } else { :drawing }
+}
+
+task draw_the_line {
+  run while @stage == :drawing
+
+  await sleep(@drawing_time)
+  @stage = :marked
+}
+
+pub fn skip_drawing() {
+  if @stage == :drawing { @stage = :marked }
+}
+
+// Opens the wrong gaps again, and keeps the right ones.
+pub fn mend() {
+  for gap in copy @mistakes { @attempt.choose(gap, none) }
+  @history.clear()
+  @stage = :filling
+}

@@ -1,5 +1,5 @@
 // Plays the page as a learner would, by reading the drawing. This shares no code with the rules.
-import test_tabs { BrowserTab, css, open_tab }
+import test_tabs { BrowserTab, css, open_tab, wait }
 
 pub fn open_lesson(lesson: Int, pattern: Int = 1) -> BrowserTab {
   open_tab("/?lesson={lesson}&pattern={pattern}")
@@ -19,4 +19,45 @@ pub fn turns_in_row(drawing: Str, x: Int, y: Int) -> Bool {
   (left, right, top, bottom) = (x * 10 - 5, x * 10 + 5, y * 10 - 5, y * 10 + 5)
   drawing.contains("M{left} {top}A7.07 7.07 0 0 1 {left} {bottom}")
     and drawing.contains("M{right} {bottom}A7.07 7.07 0 0 1 {right} {top}")
+}
+
+// Where the gap at (x, y) is copied from, by each way of completing a pattern.
+pub type Way = mirror | half_turn | two_mirrors | quarter_turn
+
+fn Way.source(self, x: Int, y: Int) -> (Int, Int) {
+  match self {
+    :mirror => (-x, y)
+    :half_turn => (-x, -y)
+    :two_mirrors => (-x.abs(), -y.abs())
+    :quarter_turn => if x <= 0 and y <= 0 { (x, y) } else { @source(y, -x) }
+  }
+}
+
+pub fn hidden_gaps(tab: BrowserTab) -> List<(Int, Int)> {
+  var gaps = List<(Int, Int)>()
+  for y in -6..=6 {
+    for x in -6..=6 {
+      if (x + y) % 2 != 0 and tab.count(gap(x, y)) == 1 { gaps.push((x, y)) }
+    }
+  }
+
+  gaps
+}
+
+// Fills in every hidden gap from the portion that's drawn, and returns those that it crossed.
+pub fn fill(tab: BrowserTab, way: Way) -> List<(Int, Int)> {
+  shown = path(tab, ".shown")
+  var crossed = List<(Int, Int)>()
+  for (x, y) in hidden_gaps(tab) {
+    (from_x, from_y) = way.source(x, y)
+    if crosses(shown, from_x, from_y) { crossed.push((x, y)) } else { tab.right_click(gap(x, y)) }
+  }
+
+  if not crossed.is_empty() { tab.click("Cross the rest") }
+  crossed
+}
+
+pub fn hand_in(tab: BrowserTab) {
+  tab.click("Draw the line")
+  wait(6s)
 }

@@ -50,6 +50,21 @@ pub fn rim(grid: Grid) -> Text {
   pieces(grid, (_, beside) => if grid.has_gap(beside) { none } else { :turn })
 }
 
+// One closed loop, as a single stroke that can be drawn from start to finish.
+pub fn whole_loop(line: [Arc]) -> Text {
+  var path = "M{middle(line[0])}"
+  for i, arc in line {
+    next = line[(i + 1) % line.size]
+    if next.dot == arc.dot {
+      path.add("{bend} {if arc.is_clockwise { 1 } else { 0 }} {middle(next)}")
+    } else {
+      path.add("L{place(arc.toward.of(arc.dot))}L{middle(next)}")
+    }
+  }
+
+  path + "Z"
+}
+
 // The lines beside each dot, wherever `choice_at` gives a choice for that dot and a point beside
 // it.
 fn pieces(grid: Grid, choice_at: fn(Point, Point) -> Choice?) -> Text {
