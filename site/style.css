@@ -9,6 +9,8 @@
   --guide: #f2bd9a;
   --turmeric: #ffc53d;
   --peacock: #7fdcf0;
+  --leaf: #9be86f;
+  --well: light-dark(#f3e7d3, #2c1e1a);
 }
 
 :root, body { background: light-dark(#faf3e7, #1b1210) }

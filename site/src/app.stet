@@ -20,7 +20,7 @@ view Page() {
         match game.stage {
           :filling => <Controls/>
           :drawing => <Drawing/>
-          :marked => <Outcome/>
+          :marked => if game.drawn is some(drawn) { <Outcome drawn={drawn}/> }
         }
       </div>
     </main>

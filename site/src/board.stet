@@ -1,7 +1,8 @@
 // The floor that the kolam is drawn on.
 import ./game
-import ./gaps { GapButtons }
+import ./gaps { GapButtons, MistakeButtons }
 import ./guides { Guides }
+import ./marks { Marks }
 import ./strokes
 
 pub view Board() {
@@ -12,8 +13,13 @@ pub view Board() {
       <Guides symmetry={game.puzzle.symmetry} extent={strokes.extent(@grid)}/>
       if game.stage == :filling { <Unfinished/> } else { <Finished/> }
       <path class="dots" d={strokes.dots(@grid)}/>
+      if game.stage == :marked and game.drawn is some(drawn) { <Marks drawn={drawn}/> }
     </svg>
-    if game.stage == :filling { <GapButtons/> }
+    match game.stage {
+      :filling => <GapButtons/>
+      :drawing => {}
+      :marked => <MistakeButtons/>
+    }
   </div>
 }
 

@@ -13,6 +13,7 @@ pub type Stage = filling | drawing | marked
 pub var pattern = linked_pattern() else any_pattern(1)
 pub var attempt = Attempt(@pattern.puzzle())
 pub var stage = Stage.filling
+var picked_mistake: Point? = none
 var history = undo.History<Attempt>.new()
 
 pub live puzzle = @attempt.puzzle
@@ -25,6 +26,9 @@ pub live lines = @drawn.map(kolam => loops.trace(kolam)) else []
 pub live mistakes = @drawn.map(kolam => marking.mistakes(@puzzle, kolam)) else []
 pub live is_solved = @stage == :marked and @mistakes.is_empty()
 
+// The mistake that's being explained. Until one is picked, a mix-up has the most to teach.
+pub live examined = @picked_mistake else first_to_explain()
+
 // The loops are drawn together, so the longest one sets the time.
 pub live drawing_time = 1.5s + 25ms * (@lines.map(line => line.size).max() else 0)
 
@@ -33,6 +37,11 @@ fn linked_pattern() -> Pattern? {
 }
 
 fn any_pattern(lesson: Lesson) -> Pattern { Pattern { lesson, seed: Random.below(lessons.seeds) } }
+
+fn first_to_explain() -> Point? {
+  kolam = try @drawn
+  @mistakes.min_by(gap => marking.fault_at(@puzzle, kolam, gap) == :slip)
+}
 
 pub fn choose(gap: Point, choice: Choice?) {
   var next = @attempt
@@ -76,9 +85,12 @@ pub fn skip_drawing() {
   if @stage == :drawing { @stage = :marked }
 }
 
+pub fn examine(gap: Point) { @picked_mistake = gap }
+
 // Opens the wrong gaps again, and keeps the right ones.
 pub fn mend() {
   for gap in copy @mistakes { @attempt.choose(gap, none) }
   @history.clear()
+  @picked_mistake = none
   @stage = :filling
 }

@@ -22,6 +22,20 @@ pub view GapButtons() {
   </div>
 }
 
+pub view MistakeButtons() {
+  live grid = game.puzzle.target.grid
+
+  for gap in game.mistakes key gap {
+    <GapButton
+      grid={@grid}
+      gap={gap}
+      aria-label="Mistake: {wording.gap_name(@grid, gap)}"
+      aria-pressed={gap == game.examined}
+      on.click={game.examine(gap)}
+    />
+  }
+}
+
 // Each button is a diamond that reaches from one dot to the next, so together they tile the board.
 view GapButton(grid: Grid, gap: Point, ...button) {
   live step = 50.0 * F64(strokes.unit) / F64(strokes.extent(grid))

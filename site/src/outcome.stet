@@ -1,5 +1,10 @@
 // What the learner is told once they've handed their kolam in.
+import ./feedback
 import ./game
+import ./kolam { Kolam }
+import ./marking { Fault }
+import ./marks { Mark }
+import ./wording
 
 pub view Drawing() {
   <section class="stack">
@@ -8,24 +13,47 @@ pub view Drawing() {
   </section>
 }
 
-pub view Outcome() {
-  live wrong = game.mistakes.size
-
+// The heading takes the focus, so that it's read out, and a second press of a key does nothing.
+pub view Outcome(drawn: Kolam) {
   <section class="stack outcome">
-    if @wrong == 0 {
-      <h3>"The kolam is complete."</h3>
-      <p>{describe_loops(game.lines.size, game.puzzle.target.grid.dots().size)}</p>
+    <h3 tabindex="-1" autofocus>{feedback.headline(game.puzzle, drawn)}</h3>
+    if game.is_solved {
+      <p>{feedback.loop_count(game.lines.size, drawn.grid.dots().size)}</p>
     } else {
-      <h3>"{@wrong.with_noun("gap", "gaps")} to mend"</h3>
-      <button class="primary" autofocus on.click={game.mend()}>"Mend it"</button>
+      <Parts drawn={drawn}/>
+      <Explanation drawn={drawn}/>
+      <button class="primary" on.click={game.mend()}>"Mend it"</button>
     }
   </section>
 }
 
-fn describe_loops(loops: Int, dots: Int) -> Text {
-  if loops == 1 {
-    "One unbroken line goes round all {dots} dots."
-  } else {
-    "{loops} closed loops go round its {dots} dots."
-  }
+view Parts(drawn: Kolam) {
+  live symmetry = game.puzzle.symmetry
+
+  <dl class="parts">
+    for part in @symmetry.portion.parts() {
+      verdict = marking.verdict(game.puzzle, drawn, part)
+      <dt>{feedback.part_name(part)}</dt>
+      <dd class.success={verdict == :right}>{feedback.on_part(verdict, @symmetry.method)}</dd>
+    }
+  </dl>
+}
+
+view Explanation(drawn: Kolam) {
+  gap = game.examined else return
+
+  <div class="explanation" aria-live="polite">
+    <Sample fault={marking.fault_at(game.puzzle, drawn, gap)}/>
+    <div>
+      <strong>{wording.gap_name(drawn.grid, gap)}</strong>
+      <p>{feedback.on_mistake(game.puzzle, drawn, gap)}</p>
+      if game.mistakes.size > 1 {
+        <small class="muted">"Press another mark to trace it."</small>
+      }
+    </div>
+  </div>
+}
+
+view Sample(fault: Fault) {
+  <svg viewBox="-8 -8 16 16" aria-hidden="true"><Mark fault={fault}/></svg>
 }

@@ -6,7 +6,7 @@ import ./attempt { Attempt }
 import ./grid { Grid, Point }
 import ./kolam { Choice, Kolam }
 import ./loops { Arc, Side }
-import ./symmetry { Portion }
+import ./symmetry { Method, Portion }
 
 // A step on the grid is this long in a drawing.
 pub const unit = 10
@@ -63,6 +63,14 @@ pub fn whole_loop(line: [Arc]) -> Text {
   }
 
   path + "Z"
+}
+
+// The way that a gap travels: straight across a mirror, or round the middle in a turn.
+pub fn trail(from: Point, to: Point, method: Method) -> Text {
+  if method == :mirroring { return "M{place(from)}L{place(to)}" }
+  radius = (F64(to.x * to.x + to.y * to.y).sqrt() * F64(unit)).to_fixed(2)
+  sweep = if from.x * to.y >= from.y * to.x { 1 } else { 0 }
+  "M{place(from)}A{radius} {radius} 0 0 {sweep} {place(to)}"
 }
 
 // The lines beside each dot, wherever `choice_at` gives a choice for that dot and a point beside

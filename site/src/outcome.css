@@ -1,0 +1,17 @@
+h3 { font-size: 1.3rem; outline: none }
+
+.parts { display: grid; grid-template-columns: auto 1fr; gap: 0.2rem 1rem; margin: 0 }
+.parts dt { color: var(--muted-foreground) }
+.parts dd { margin: 0; font-weight: 600 }
+
+.explanation {
+  display: grid;
+  grid-template-columns: 2rem 1fr;
+  gap: 0.75rem;
+  align-items: start;
+  padding: 0.75rem;
+  border-radius: var(--radius);
+  background: var(--well);
+}
+
+.explanation svg { border-radius: 6px; background: #7d2a1a }
