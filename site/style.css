@@ -4,6 +4,7 @@
 
 :root {
   --font-heading: "Iowan Old Style", "Palatino Linotype", Palatino, Georgia, "Liberation Serif", serif;
+  --font-size: 16px;
   --radius: 10px;
   --flour: #fff8ec;
   --guide: #f2bd9a;
@@ -11,14 +12,18 @@
   --peacock: #7fdcf0;
   --leaf: #9be86f;
   --well: light-dark(#f3e7d3, #2c1e1a);
+  --secondary: light-dark(#efe0c8, #3a2823);
+  --border: light-dark(#e4d4bb, #40302a);
 }
 
 :root, body { background: light-dark(#faf3e7, #1b1210) }
 
+h2, h3 { font-family: var(--font-heading) }
+
 .page {
   display: grid;
   gap: 1.25rem;
-  max-width: 70rem;
+  max-width: 73rem;
   margin-inline: auto;
   padding: 1.25rem 1.5rem 2.5rem;
 }
@@ -29,9 +34,16 @@
 .practice {
   display: grid;
   grid-template-columns: minmax(0, clamp(26rem, 100vh - 9rem, 41rem)) minmax(21rem, 1fr);
-  gap: 2rem;
+  grid-template-rows: auto 1fr;
+  gap: 1.25rem 2rem;
   align-items: start;
 }
+
+.board { grid-area: 1 / 1 / 3 / 2 }
+.panel { padding-top: 1.25rem; border-top: 1px solid var(--border) }
+.panel .stack { --gap: 1rem }
+.panel .row { --gap: 0.5rem }
+.panel .primary { width: 100%; min-height: 2.9rem; font-size: 1.05rem; font-weight: 600 }
 
 /* A floor of red oxide. Its grain lies over the lines, which makes them look like powder. */
 .floor {
@@ -58,4 +70,6 @@
   .masthead h1 { font-size: 1.5rem }
   .masthead p { display: none }
   .practice { grid-template-columns: minmax(0, 36rem); justify-content: center; gap: 0.75rem }
+  .board { grid-area: auto }
+  .panel { padding: 0; border: none }
 }

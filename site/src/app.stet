@@ -1,8 +1,8 @@
 import ./board { Board }
+import ./brief { Brief }
 import ./controls { Controls }
 import ./game
 import ./outcome { Drawing, Outcome }
-import ./wording
 
 view Page() {
   <div class="page">
@@ -13,10 +13,9 @@ view Page() {
       </hgroup>
     </header>
     <main class="practice">
+      <Brief/>
       <Board/>
-      <div class="stack">
-        <h2>{wording.title(game.puzzle.symmetry)}</h2>
-        <p>{wording.instruction(game.puzzle.symmetry)}</p>
+      <div class="panel">
         match game.stage {
           :filling => <Controls/>
           :drawing => <Drawing/>

@@ -24,4 +24,10 @@ svg { display: block; width: 100% }
 /* A right answer is colored in. The even-odd rule fills just the cells that hold a dot. */
 .color { fill: #e98a15; fill-rule: evenodd; opacity: 0 }
 .solved .color { opacity: 0.8; transition: opacity 1.2s }
-.solved :global(.guides) { opacity: 0; transition: opacity 1.2s }
+.solved:not(.comparing) :global(.guides) { opacity: 0; transition: opacity 1.2s }
+
+.copied { stroke: var(--turmeric) }
+.copied.answer { stroke: var(--leaf) }
+.comparing .finished { opacity: 0.35 }
+.comparing :global(.mark) { fill: none; stroke-width: 0.4 }
+.comparing .color { opacity: 0; transition: none }

@@ -1,17 +1,25 @@
 // The floor that the kolam is drawn on.
+import ./copies { Copies }
 import ./game
 import ./gaps { GapButtons, MistakeButtons }
 import ./guides { Guides }
 import ./marks { Marks }
 import ./strokes
+import ./symmetry { Method, Symmetry }
 
 pub view Board() {
   live grid = game.puzzle.target.grid
 
-  <div class="board floor" data-stage={game.stage.name} class.solved={game.is_solved}>
+  <div
+    class="board floor"
+    data-stage={game.stage.name}
+    class.solved={game.is_solved}
+    class.comparing={game.acted_out is not none}
+  >
     <svg viewBox={strokes.view_box(@grid)} aria-hidden="true">
       <Guides symmetry={game.puzzle.symmetry} extent={strokes.extent(@grid)}/>
       if game.stage == :filling { <Unfinished/> } else { <Finished/> }
+      if game.acted_out is some(method) { <Comparison method={method}/> }
       <path class="dots" d={strokes.dots(@grid)}/>
       if game.stage == :marked and game.drawn is some(drawn) { <Marks drawn={drawn}/> }
     </svg>
@@ -42,4 +50,14 @@ view Finished() {
       if game.stage == :drawing { <path class="flour fingertip" d={path} pathLength="1"/> }
     }
   </g>
+}
+
+view Comparison(method: Method) {
+  live portion = game.puzzle.symmetry.portion
+  live shown = strokes.portion(game.puzzle.target, @portion)
+
+  <Copies symmetry={Symmetry { portion: @portion, method }}>
+    <path class="flour copied" class.answer={method == game.puzzle.symmetry.method} d={@shown}/>
+  </Copies>
+  <path class="flour" d={@shown}/>
 }

@@ -54,6 +54,11 @@ pub fn on_part(verdict: Verdict, stated: Method) -> Text {
   }
 }
 
+pub fn on_comparison(acted_out: Method, stated: Method) -> Text {
+  color = if acted_out == stated { "green" } else { "yellow" }
+  "The {color} lines are the shown part, {participle(acted_out)}. Your own lie faintly under them."
+}
+
 // The move that a part calls for, and the one that would swap it.
 table moves(part: Part, stated: Method) -> (Str, Str) {
   :right_half   | :turning   => ("A half turn", "A mirror")

@@ -7,12 +7,17 @@ import ./kolam { Choice }
 import ./lessons { Lesson, Pattern }
 import ./loops
 import ./marking
+import ./symmetry { Method }
 
 pub type Stage = filling | drawing | marked
 
 pub var pattern = linked_pattern() else any_pattern(1)
 pub var attempt = Attempt(@pattern.puzzle())
 pub var stage = Stage.filling
+
+// The method that's being acted out over the learner's line, for them to compare.
+pub var acted_out: Method? = none
+
 var picked_mistake: Point? = none
 var history = undo.History<Attempt>.new()
 
@@ -85,12 +90,18 @@ pub fn skip_drawing() {
   if @stage == :drawing { @stage = :marked }
 }
 
-pub fn examine(gap: Point) { @picked_mistake = gap }
+pub fn examine(gap: Point) {
+  @picked_mistake = gap
+  @acted_out = none
+}
+
+pub fn act_out(method: Method?) { @acted_out = method }
 
 // Opens the wrong gaps again, and keeps the right ones.
 pub fn mend() {
   for gap in copy @mistakes { @attempt.choose(gap, none) }
   @history.clear()
   @picked_mistake = none
+  @acted_out = none
   @stage = :filling
 }

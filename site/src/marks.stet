@@ -10,7 +10,7 @@ import ./symmetry { Method }
 pub view Marks(drawn: Kolam) {
   live symmetry = game.puzzle.symmetry
 
-  if game.examined is some(gap) {
+  if game.acted_out is none and game.examined is some(gap) {
     if marking.fault_at(game.puzzle, drawn, gap) == :mix_up {
       <Trail
         class="mistaken"

@@ -1,6 +1,6 @@
 h3 { font-size: 1.3rem; outline: none }
 
-.parts { display: grid; grid-template-columns: auto 1fr; gap: 0.2rem 1rem; margin: 0 }
+.parts { display: grid; grid-template-columns: auto 1fr; gap: 0.2rem 1rem; align-items: baseline; margin: 0 }
 .parts dt { color: var(--muted-foreground) }
 .parts dd { margin: 0; font-weight: 600 }
 
@@ -15,3 +15,6 @@ h3 { font-size: 1.3rem; outline: none }
 }
 
 .explanation svg { border-radius: 6px; background: #7d2a1a }
+
+.segmented { width: 100% }
+.segmented button { flex: 1 }

@@ -19,8 +19,10 @@ pub view Outcome(drawn: Kolam) {
     <h3 tabindex="-1" autofocus>{feedback.headline(game.puzzle, drawn)}</h3>
     if game.is_solved {
       <p>{feedback.loop_count(game.lines.size, drawn.grid.dots().size)}</p>
+      <Compare/>
     } else {
       <Parts drawn={drawn}/>
+      <Compare/>
       <Explanation drawn={drawn}/>
       <button class="primary" on.click={game.mend()}>"Mend it"</button>
     }
@@ -39,8 +41,30 @@ view Parts(drawn: Kolam) {
   </dl>
 }
 
+view Compare() {
+  live stated = game.puzzle.symmetry.method
+
+  <div class="segmented" role="group" aria-label="Compare">
+    <button aria-pressed={game.acted_out is none} on.click={game.act_out(none)}>"Yours"</button>
+    <button aria-pressed={game.acted_out == @stated} on.click={game.act_out(@stated)}>
+      "The answer"
+    </button>
+    <button
+      aria-pressed={game.acted_out == @stated.other()}
+      on.click={game.act_out(@stated.other())}
+    >
+      "If {feedback.participle(@stated.other())}"
+    </button>
+  </div>
+  if game.acted_out is some(method) {
+    <p class="muted">{feedback.on_comparison(method, @stated)}</p>
+  }
+}
+
 view Explanation(drawn: Kolam) {
   gap = game.examined else return
+
+  if game.acted_out is not none { return }
 
   <div class="explanation" aria-live="polite">
     <Sample fault={marking.fault_at(game.puzzle, drawn, gap)}/>

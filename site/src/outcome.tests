@@ -68,3 +68,20 @@ test "mending opens only the gaps that were wrong" {
   expect tab.is_visible("1 of 5 gaps left") and tab.attribute(gap(2, 1), "data-state") == "open"
   expect tab.is_disabled("Undo")
 }
+
+test "the answer and the other method can each be acted out over the learner's line" {
+  tab = open_lesson(6)
+  shown = path(tab, ".shown")
+  _ = fill(tab, :two_mirrors)
+  hand_in(tab)
+  expect tab.count(css(".board .copy")) == 0
+
+  tab.click("The answer")
+  expect path(tab, "[data-move=quarter_right] path") == shown
+  tab.click("If mirrored")
+  expect path(tab, "[data-move=flip_down] path") == shown
+  expect tab.count(css(".board [data-move=quarter_right]")) == 0
+
+  tab.click("Mend it")
+  expect tab.count(css(".board .copy")) == 0
+}

@@ -9,7 +9,7 @@ table describe(portion: Portion, method: Method) -> (Str, Str) {
   :half    | :mirroring => ("Mirror", "Flip the left half over the dashed line, as if a mirror stood there.")
   :half    | :turning   => ("Half turn", "Swing the left half round the middle, until it's upside down on the right.")
   :quarter | :mirroring => ("Two mirrors", "Flip the top left quarter to the right. Then flip the whole top half down.")
-  :quarter | :turning   => ("Quarter turn", "Swing the top left quarter round the middle, into each corner in turn.")
+  :quarter | :turning   => ("Quarter turn", "Swing the top left quarter round the middle, one corner at a time.")
 }
 
 // Rows and columns of dots are counted from the top left, starting at one.
