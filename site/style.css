@@ -6,6 +6,7 @@
   --font-heading: "Iowan Old Style", "Palatino Linotype", Palatino, Georgia, "Liberation Serif", serif;
   --font-size: 16px;
   --radius: 10px;
+  --floor: #7d2a1a;
   --flour: #fff8ec;
   --guide: #f2bd9a;
   --turmeric: #ffc53d;

@@ -7,6 +7,8 @@
 
 svg { display: block; width: 100% }
 .rim { opacity: 0.13 }
+.shown { transition: opacity linear }
+.shown.fading { opacity: 0 }
 
 [data-stage="drawing"] .finished path { animation: linear both; animation-duration: inherit }
 [data-stage="drawing"] .finished .line { stroke-dasharray: 1 2; animation-name: draw }

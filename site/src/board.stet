@@ -4,6 +4,7 @@ import ./game
 import ./gaps { GapButtons, MistakeButtons }
 import ./guides { Guides }
 import ./marks { Marks }
+import ./sight
 import ./strokes
 import ./symmetry { Method, Symmetry }
 
@@ -35,7 +36,14 @@ view Unfinished() {
   live target = game.puzzle.target
 
   <path class="flour rim" d={strokes.rim(@target.grid)}/>
-  <path class="flour shown" d={strokes.portion(@target, game.puzzle.symmetry.portion)}/>
+  if sight.current != :gone {
+    <path
+      class="flour shown"
+      class.fading={sight.current == :fading}
+      style.transition-duration="{if sight.current == :fading { sight.pace.time.ms() } else { 250 }}ms"
+      d={strokes.portion(@target, game.puzzle.symmetry.portion)}
+    />
+  }
   <path class="flour chosen" d={strokes.chosen(game.attempt)}/>
 }
 

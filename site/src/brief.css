@@ -6,7 +6,7 @@ h2 { margin-block: 0.1rem 0.25rem; font-size: 1.75rem }
   height: auto;
   padding: 0;
   border-radius: var(--radius);
-  background: #7d2a1a;
+  background: var(--floor);
 }
 
 svg { display: block; width: 100%; height: auto }

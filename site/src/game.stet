@@ -7,6 +7,7 @@ import ./kolam { Choice }
 import ./lessons { Lesson, Pattern }
 import ./loops
 import ./marking
+import ./sight { Pace }
 import ./symmetry { Method }
 
 pub type Stage = filling | drawing | marked
@@ -68,10 +69,19 @@ pub fn cross_the_rest() {
 fn step_to(take next: Attempt) {
   if @stage != :filling or next == @attempt { return }
   @history.record(replace(edit @attempt, next))
+  sight.begin_fading()
 }
 
 pub fn take_back() {
   if @stage == :filling { @history.undo(edit @attempt) }
+}
+
+pub fn look_again() { sight.restore() }
+
+// A fade that's under way starts over, so that it's all at one pace.
+pub fn set_pace(pace: Pace) {
+  if pace != sight.pace and sight.current == :fading { look_again() }
+  sight.set_pace(pace)
 }
 
 pub fn finish() {
@@ -104,4 +114,5 @@ pub fn mend() {
   @picked_mistake = none
   @acted_out = none
   @stage = :filling
+  sight.restore()
 }

@@ -7,6 +7,6 @@ path {
 }
 
 .shade { fill: #1c0502; opacity: 0.26 }
-.mirror { stroke-width: 2; stroke-dasharray: 10 7; opacity: 0.8 }
+.mirror { stroke-width: 2; stroke-dasharray: 10 7; opacity: 0.6 }
 .seam { stroke-width: 1; opacity: 0.2 }
 .arrow { stroke-width: 2.5 }

@@ -14,7 +14,7 @@ h3 { font-size: 1.3rem; outline: none }
   background: var(--well);
 }
 
-.explanation svg { border-radius: 6px; background: #7d2a1a }
+.explanation svg { border-radius: 6px; background: var(--floor) }
 
 .segmented { width: 100% }
 .segmented button { flex: 1 }

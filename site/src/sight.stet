@@ -1,0 +1,34 @@
+// How well the shown portion can still be seen. It stays for as long as the learner only looks, and
+// starts to fade when they make a choice.
+import json { Json }
+import storage
+
+pub type Sight = clear | fading | gone
+
+pub table Pace | label: Str | time: Duration {
+  slowly       | "Slowly"   | 40s
+  quickly      | "Quickly"  | 10s
+  at_once      | "At once"  | 1s
+}
+
+Pace is Json
+
+live saved_pace = storage.slot("kolam.pace", Pace.slowly, shows_notice: false)
+pub live pace = @saved_pace.value
+
+pub var current = Sight.clear
+
+task fade {
+  run while @current == :fading
+
+  await sleep(@pace.time)
+  @current = :gone
+}
+
+pub fn begin_fading() {
+  if @current == :clear { @current = :fading }
+}
+
+pub fn restore() { @current = :clear }
+
+pub fn set_pace(pace: Pace) { @saved_pace.set(pace) }
