@@ -42,3 +42,9 @@ test "crossing the rest keeps a turn, and is undone in one step" {
   tab.click("Undo")
   expect path(tab, ".chosen") == "" and tab.is_disabled("Undo")
 }
+
+test "a tip of the shown portion is drawn whole, and no piece of it is left for the learner" {
+  tab = open_lesson(8)
+  expect path(tab, ".shown").contains("M5 -65A7.07 7.07 0 0 1 5 -55")
+  expect path(tab, ".chosen") == ""
+}

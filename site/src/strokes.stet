@@ -25,9 +25,12 @@ pub fn view_box(grid: Grid) -> Text {
 // Each dot is a stroke of no length, which a round cap makes into a disc.
 pub fn dots(grid: Grid) -> Text { grid.dots().map(dot => "M{place(dot)}h0").join("") }
 
-// The lines of the portion that's shown.
+// The lines of the portion that's shown, and the whole rim of each dot on its edge.
 pub fn portion(kolam: Kolam, shown: Portion) -> Text {
-  pieces(kolam.grid, (_, beside) => if shown.shows(beside) { kolam.at(beside) } else { none })
+  pieces(kolam.grid, (dot, beside) => {
+    is_shown = shown.shows(if kolam.grid.has_gap(beside) { beside } else { dot })
+    if is_shown { kolam.at(beside) } else { none }
+  })
 }
 
 // The lines in the gaps that have been chosen. Once a dot has no open gap, its rim is drawn too.
@@ -35,7 +38,7 @@ pub fn chosen(attempt: Attempt) -> Text {
   grid = attempt.puzzle.target.grid
   open = attempt.open_gaps()
   pieces(grid, (dot, beside) => {
-    if grid.has_gap(beside) or attempt.puzzle.symmetry.portion.shows(beside) {
+    if grid.has_gap(beside) or attempt.puzzle.symmetry.portion.shows(dot) {
       attempt.choices.get(beside)
     } else if Side.all.any(side => open.has(side.of(dot))) {
       none
