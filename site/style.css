@@ -11,6 +11,7 @@
   --guide: #f2bd9a;
   --turmeric: #ffc53d;
   --peacock: #7fdcf0;
+  --wash: #d4740f;
   --leaf: #9be86f;
   --well: light-dark(#f3e7d3, #2c1e1a);
   --secondary: light-dark(#efe0c8, #3a2823);

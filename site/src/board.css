@@ -24,8 +24,8 @@ svg { display: block; width: 100% }
 @keyframes lead { to { stroke-dashoffset: -1 } }
 
 /* A right answer is colored in. The even-odd rule fills just the cells that hold a dot. */
-.color { fill: #e98a15; fill-rule: evenodd; opacity: 0 }
-.solved .color { opacity: 0.8; transition: opacity 1.2s }
+.color { fill: var(--wash); fill-rule: evenodd; opacity: 0 }
+.solved .color { opacity: 1; transition: opacity 1.2s }
 .solved:not(.comparing) :global(.guides) { opacity: 0; transition: opacity 1.2s }
 
 .copied { stroke: var(--turmeric) }

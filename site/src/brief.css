@@ -1,5 +1,5 @@
 .brief { display: grid; grid-template-columns: 7rem 1fr; gap: 1rem; align-items: center }
-h2 { margin-block: 0.1rem 0.25rem; font-size: 1.75rem }
+h2 { margin-block: 0.1rem 0.25rem; font-size: 1.75rem; outline: none }
 
 .example {
   display: block;

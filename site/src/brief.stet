@@ -12,11 +12,11 @@ pub view Brief() {
 
   <section class="brief">
     <button class="example floor plain" aria-label="Replay the example" on.click={@replays += 1}>
-      <Example symmetry={@symmetry} key={@replays}/>
+      <Example symmetry={@symmetry} key={(game.pattern, @replays)}/>
     </button>
     <div>
       <small class="muted">"Lesson {game.pattern.lesson} of {lessons.count}"</small>
-      <h2>{wording.title(@symmetry)}</h2>
+      <h2 id="symmetry" tabindex="-1">{wording.title(@symmetry)}</h2>
       <p>{wording.instruction(@symmetry)}</p>
     </div>
   </section>

@@ -1,20 +1,25 @@
 // The round that's being played.
 import router
 import extra/undo
+import widgets/dialog
 import ./attempt { Attempt }
 import ./grid { Point }
 import ./kolam { Choice }
 import ./lessons { Lesson, Pattern }
 import ./loops
 import ./marking
+import ./progress
 import ./sight { Pace }
 import ./symmetry { Method }
 
 pub type Stage = filling | drawing | marked
 
-pub var pattern = linked_pattern() else any_pattern(1)
+pub var pattern = linked_pattern() else any_pattern(progress.doorstep.first_unfinished() else 1)
 pub var attempt = Attempt(@pattern.puzzle())
 pub var stage = Stage.filling
+
+// This is true until the learner looks again or mends a mistake.
+pub var is_unaided = true
 
 // The method that's being acted out over the learner's line, for them to compare.
 pub var acted_out: Method? = none
@@ -76,7 +81,11 @@ pub fn take_back() {
   if @stage == :filling { @history.undo(edit @attempt) }
 }
 
-pub fn look_again() { sight.restore() }
+pub fn look_again() {
+  if @stage != :filling or sight.current == :clear { return }
+  @is_unaided = false
+  sight.restore()
+}
 
 // A fade that's under way starts over, so that it's all at one pace.
 pub fn set_pace(pace: Pace) {
@@ -86,18 +95,21 @@ pub fn set_pace(pace: Pace) {
 
 pub fn finish() {
   if @stage != :filling or @gaps_left > 0 { return }
-  @stage = if Window.matches_media("(prefers-reduced-motion)") { :marked } else { :drawing }
+  @stage = :drawing
+  if Window.matches_media("(prefers-reduced-motion)") { end_drawing() }
 }
 
 task draw_the_line {
   run while @stage == :drawing
 
   await sleep(@drawing_time)
-  @stage = :marked
+  end_drawing()
 }
 
-pub fn skip_drawing() {
-  if @stage == :drawing { @stage = :marked }
+pub fn end_drawing() {
+  if @stage != :drawing { return }
+  @stage = :marked
+  if @is_solved { progress.record(@pattern, has_flower: @is_unaided) }
 }
 
 pub fn examine(gap: Point) {
@@ -110,6 +122,33 @@ pub fn act_out(method: Method?) { @acted_out = method }
 // Opens the wrong gaps again, and keeps the right ones.
 pub fn mend() {
   for gap in copy @mistakes { @attempt.choose(gap, none) }
+  @is_unaided = false
+  begin_filling()
+}
+
+// Deals a new pattern, after asking if that would sweep away unfinished work.
+pub action open_lesson(lesson: Lesson) {
+  skip if running
+
+  if not @is_solved and not @attempt.choices.is_empty() {
+    is_sure = await dialog.confirm(
+      "Sweep this kolam away?",
+      detail: "It isn't finished, and the gaps that you've filled will be lost.",
+      accept: "Sweep it away",
+      decline: "Keep going",
+    )
+    if not is_sure { return }
+  }
+
+  @pattern = any_pattern(lesson)
+  @attempt = Attempt(@pattern.puzzle())
+  @is_unaided = true
+  begin_filling()
+  Window.focus("symmetry")
+  Window.scroll_to("top")
+}
+
+fn begin_filling() {
   @history.clear()
   @picked_mistake = none
   @acted_out = none

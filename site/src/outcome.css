@@ -18,3 +18,5 @@ h3 { font-size: 1.3rem; outline: none }
 
 .segmented { width: 100% }
 .segmented button { flex: 1 }
+
+.praise { display: flex; gap: 0.6rem; align-items: center; font-weight: 600 }

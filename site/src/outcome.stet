@@ -1,15 +1,18 @@
 // What the learner is told once they've handed their kolam in.
 import ./feedback
+import ./gallery { Flower }
 import ./game
 import ./kolam { Kolam }
+import ./lessons
 import ./marking { Fault }
 import ./marks { Mark }
+import ./progress
 import ./wording
 
 pub view Drawing() {
   <section class="stack">
     <p>"Follow the line as it goes round the dots…"</p>
-    <button autofocus on.click={game.skip_drawing()}>"Skip to the end"</button>
+    <button autofocus on.click={game.end_drawing()}>"Skip to the end"</button>
   </section>
 }
 
@@ -19,7 +22,11 @@ pub view Outcome(drawn: Kolam) {
     <h3 tabindex="-1" autofocus>{feedback.headline(game.puzzle, drawn)}</h3>
     if game.is_solved {
       <p>{feedback.loop_count(game.lines.size, drawn.grid.dots().size)}</p>
+      if game.is_unaided {
+        <p class="praise"><Flower/>"Right first time, with no second look. That earns a flower."</p>
+      }
       <Compare/>
+      <Onward/>
     } else {
       <Parts drawn={drawn}/>
       <Compare/>
@@ -27,6 +34,21 @@ pub view Outcome(drawn: Kolam) {
       <button class="primary" on.click={game.mend()}>"Mend it"</button>
     }
   </section>
+}
+
+view Onward() {
+  live lesson = game.pattern.lesson
+  live next = if @lesson < lessons.count {
+    @lesson + 1
+  } else {
+    progress.doorstep.first_unfinished()
+  }
+
+  if @next is some(next) {
+    <button class="primary" on.click={game.open_lesson(next)}>"Go on to lesson {next}"</button>
+  } else {
+    <p>"That's every lesson finished. Each of them has more patterns to try."</p>
+  }
 }
 
 view Parts(drawn: Kolam) {

@@ -53,6 +53,10 @@ pub fn rim(grid: Grid) -> Text {
   pieces(grid, (_, beside) => if grid.has_gap(beside) { none } else { :turn })
 }
 
+pub fn whole_kolam(kolam: Kolam) -> Text {
+  loops.trace(kolam).map(line => whole_loop(line)).join("")
+}
+
 // One closed loop, as a single stroke that can be drawn from start to finish.
 pub fn whole_loop(line: [Arc]) -> Text {
   var path = "M{middle(line[0])}"

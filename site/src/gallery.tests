@@ -1,0 +1,102 @@
+import test_tabs { BrowserTab, css, open_tab, wait }
+import ./learner { fill, gap, hand_in, open_lesson, path }
+
+with test_tabs
+
+fn solve_half_turn(tab: BrowserTab) {
+  _ = fill(tab, :half_turn)
+  hand_in(tab)
+}
+
+fn tile(number: Int) -> Text { css("nav li:nth-child({number}) button") }
+
+test "a finished kolam goes on its lesson's tile, and stays there" {
+  tab = open_lesson(2)
+  solve_half_turn(tab)
+  drawing = path(tab, ".color")
+  tab.visit("/")
+  expect tab.attribute(css("nav .flour"), "d") == drawing
+  expect tab.name_of(tile(2)) == "Lesson 2: Half turn, finished with a flower"
+  expect tab.texts(css(".tally"))[0].starts_with("1 of 12 lessons finished.")
+}
+
+test "a wrong kolam isn't kept, and once it's mended it has no flower" {
+  tab = open_lesson(2)
+  _ = fill(tab, :mirror)
+  hand_in(tab)
+  expect tab.name_of(tile(2)) == "Lesson 2: Half turn"
+  tab.click("Mend it")
+  solve_half_turn(tab)
+  expect tab.name_of(tile(2)) == "Lesson 2: Half turn, finished"
+}
+
+test "a second look forgoes the flower, but only for that pattern" {
+  tab = open_lesson(2)
+  tab.right_click(gap(1, 2))
+  tab.click("Look again")
+  solve_half_turn(tab)
+  expect tab.is_visible("The kolam is complete.") and tab.count(css(".flower")) == 0
+
+  tab.click("New pattern")
+  solve_half_turn(tab)
+  expect tab.count(css(".flower")) == 2
+}
+
+test "the next lesson starts afresh" {
+  tab = open_tab("/")
+  _ = fill(tab, :mirror)
+  hand_in(tab)
+  tab.click("Go on to lesson 2")
+  wait(1m)
+  expect tab.is_visible("Lesson 2 of 12") and tab.is_visible("5 of 5 gaps left")
+  expect tab.is_disabled("Undo") and tab.count(css(".board .shown")) == 1
+}
+
+test "the last lesson leads back to the first one that's unfinished" {
+  tab = open_lesson(12)
+  solve_half_turn(tab)
+  expect tab.is_visible("Go on to lesson 1")
+}
+
+test "unfinished work is only swept away after asking" {
+  tab = open_lesson(2)
+  tab.click(gap(1, 0))
+  tab.click(tile(6))
+  tab.click("Keep going")
+  expect tab.is_visible("4 of 5 gaps left")
+  tab.click(tile(6))
+  tab.click("Sweep it away")
+  expect tab.is_visible("16 of 16 gaps left") and tab.attribute(tile(6), "aria-current") == "step"
+}
+
+test "leaving while the line is being drawn doesn't mark the next pattern" {
+  tab = open_lesson(2)
+  _ = fill(tab, :half_turn)
+  tab.click("Draw the line")
+  tab.click(tile(6))
+  tab.click("Sweep it away")
+  wait(10s)
+  expect tab.is_visible("16 of 16 gaps left") and tab.count(css("nav .flour")) == 0
+}
+
+test "two tabs add to the same doorstep" {
+  (one, other) = (open_lesson(2), open_lesson(4))
+  _ = fill(one, :half_turn)
+  _ = fill(other, :half_turn)
+  one.click("Draw the line")
+  other.click("Draw the line")
+  wait(6s)
+  expect one.count(css("nav .flour")) == 2 and other.count(css("nav .flour")) == 2
+}
+
+test "on a phone, opening a lesson brings its board into view" {
+  tab = open_lesson(2)
+  tab.resize(360, 640)
+  solve_half_turn(tab)
+  tab.click(each(tile(12), "Go on to lesson 3"))
+  wait(1s)
+  board = tab.bounding_box(css(".board"))
+  expect board.y > 0.0 and board.y + board.height < 640.0
+  expect tab.is_focused(css("#symmetry"))
+  expect not tab.overflows_horizontally(css("html"))
+}
