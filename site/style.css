@@ -71,6 +71,8 @@ h2, h3 { font-family: var(--font-heading) }
   .page { gap: 0.75rem; padding: 0.75rem 0.75rem 2rem }
   .masthead h1 { font-size: 1.5rem }
   .masthead p { display: none }
+  .masthead .row { flex-wrap: nowrap; gap: 0 }
+  .masthead button span { position: absolute; width: 1px; overflow: hidden; clip-path: inset(50%) }
   .practice { grid-template-columns: minmax(0, 36rem); justify-content: center; gap: 0.75rem }
   .board { grid-area: auto }
   .panel { padding: 0; border: none }

@@ -5,10 +5,14 @@ import ./brief { Brief }
 import ./controls { Controls }
 import ./gallery { Gallery }
 import ./game
+import ./help { Help }
+import ./keys
 import ./outcome { Drawing, Outcome }
 
 view Page() {
-  <div class="page" id="top">
+  var is_helping = false
+
+  <div class="page" id="top" on.keydown={keys.press_on_page(event)}>
     <header class="masthead">
       <hgroup>
         <h1>"Finish the Kolam"</h1>
@@ -17,6 +21,9 @@ view Page() {
       <div class="row">
         <button class="ghost" on.click={game.open_lesson(game.pattern.lesson)}>
           <Icon name={icons.shuffle}/><span>"New pattern"</span>
+        </button>
+        <button class="ghost" on.click={@is_helping = true}>
+          <Icon name={icons.circle_help}/><span>"How to play"</span>
         </button>
       </div>
     </header>
@@ -32,6 +39,7 @@ view Page() {
       </div>
     </main>
     <Gallery/>
+    if @is_helping { <Help on.close={@is_helping = false}/> }
     <dialog.ConfirmDialog/>
   </div>
 }

@@ -1,7 +1,7 @@
 // The floor that the kolam is drawn on.
 import ./copies { Copies }
 import ./game
-import ./gaps { GapButtons, MistakeButtons }
+import ./gaps { GapButtons, MistakeButtons, ShownGaps }
 import ./guides { Guides }
 import ./marks { Marks }
 import ./sight
@@ -25,7 +25,10 @@ pub view Board() {
       if game.stage == :marked and game.drawn is some(drawn) { <Marks drawn={drawn}/> }
     </svg>
     match game.stage {
-      :filling => <GapButtons/>
+      :filling => {
+        <ShownGaps/>
+        <GapButtons key={game.pattern}/>
+      }
       :drawing => {}
       :marked => <MistakeButtons/>
     }

@@ -1,11 +1,16 @@
 // The buttons that lie over the board's gaps.
 import ./game
 import ./grid { Grid, Point }
+import ./keys
+import ./sight
 import ./strokes
 import ./wording
 
+// The board is a single stop for the Tab key, at the gap that last had the focus.
 pub view GapButtons() {
+  var visited: Point? = none
   live grid = game.puzzle.target.grid
+  live tab_stop = @visited else game.puzzle.hidden_gaps()[0]
 
   <div role="group" aria-label="Gaps to fill">
     for gap in game.puzzle.hidden_gaps() key gap {
@@ -15,11 +20,26 @@ pub view GapButtons() {
         gap={gap}
         aria-label="{wording.gap_name(@grid, gap)}: {choice?.name else "open"}"
         data-state={choice?.name else "open"}
+        tabindex={if gap == @tab_stop { 0 } else { -1 }}
+        on.focus={@visited = gap}
+        on.keydown={if keys.press_on_gap(event, gap) is some(next) { Window.focus(id_of(next)) }}
         on.click={game.toggle(gap)}
         on.contextmenu.prevent={game.choose(gap, :turn)}
       />
     }
   </div>
+}
+
+// The shown portion in words, for a screen reader. It goes when the drawing does.
+pub view ShownGaps() {
+  live target = game.puzzle.target
+
+  if sight.current == :gone { return }
+  <ul class="sr-only" aria-label="Shown gaps">
+    for gap in @target.grid.gaps() if not game.puzzle.hides(gap) key gap {
+      <li>"{wording.gap_name(@target.grid, gap)}: {@target.at(gap).name}"</li>
+    }
+  </ul>
 }
 
 pub view MistakeButtons() {

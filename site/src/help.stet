@@ -1,0 +1,38 @@
+import widgets/dialog
+import widgets/shortcuts
+import ./keys
+
+pub view Help(on.close) {
+  <dialog.Dialog aria-label="How to play" on.close={on.close()}>
+    <div class="stack">
+      <h2 tabindex="-1" autofocus>"How to play"</h2>
+      <p>
+        "A kolam is a South Indian threshold drawing, often made of rice flour lines that loop round "
+        "a grid of dots. These are practice patterns in that spirit, and not traditional designs."
+      </p>
+      <ol>
+        <li>
+          <strong>"Look. "</strong>"One part is drawn for you. The bird shows how it repeats."
+        </li>
+        <li>
+          <strong>"Choose. "</strong>
+          "In each gap between two dots, the lines either cross or turn back round their own dots. "
+          "Press a gap to switch, or right-click it for a turn. It's quickest to mark the turns, "
+          "and then cross the rest."
+        </li>
+        <li>
+          <strong>"Draw. "</strong>
+          "Your line draws itself. A yellow ring marks a gap that looks mirrored where it should be "
+          "turned, or the other way round. A blue square marks any other slip."
+        </li>
+      </ol>
+      <h3>"Keys"</h3>
+      <p>"Tab to the board, and move between its gaps with the arrow keys."</p>
+      <div>
+        <shortcuts.Sheet commands={keys.gap_commands}/>
+        <shortcuts.Sheet commands={keys.page_commands}/>
+      </div>
+      <button class="primary" on.click={on.close()}>"Back to the kolam"</button>
+    </div>
+  </dialog.Dialog>
+}
