@@ -3,6 +3,7 @@ import router
 import extra/undo
 import widgets/dialog
 import ./attempt { Attempt }
+import ./bookmark { Bookmark }
 import ./grid { Point }
 import ./kolam { Choice }
 import ./lessons { Lesson, Pattern }
@@ -14,12 +15,14 @@ import ./symmetry { Method }
 
 pub type Stage = filling | drawing | marked
 
-pub var pattern = linked_pattern() else any_pattern(progress.doorstep.first_unfinished() else 1)
-pub var attempt = Attempt(@pattern.puzzle())
+var opening = opening_round()
+pub var pattern = @opening.pattern
+pub var attempt = @opening.attempt()
 pub var stage = Stage.filling
 
-// This is true until the learner looks again or mends a mistake.
-pub var is_unaided = true
+// This is true until the learner looks again or mends a mistake. Coming back to a half-filled
+// kolam shows its portion again, so that counts too.
+pub var is_unaided = @attempt.choices.is_empty()
 
 // The method that's being acted out over the learner's line, for them to compare.
 pub var acted_out: Method? = none
@@ -42,6 +45,27 @@ pub live examined = @picked_mistake else first_to_explain()
 
 // The loops are drawn together, so the longest one sets the time.
 pub live drawing_time = 1.5s + 25ms * (@lines.map(line => line.size).max() else 0)
+
+// A link comes first, then unfinished work, and then the first lesson that's still to do.
+fn opening_round() -> Bookmark {
+  if linked_pattern() is some(linked) and linked != progress.bookmark?.pattern {
+    return Bookmark { pattern: linked }
+  }
+
+  progress.bookmark
+    else Bookmark { pattern: any_pattern(progress.doorstep.first_unfinished() else 1) }
+}
+
+task keep_bookmark {
+  restart on @attempt, @is_solved
+
+  // Only looking at a friend's link mustn't lose the learner's own work.
+  is_only_looking = @attempt.choices.is_empty() and linked_pattern() == @pattern
+  if is_only_looking and progress.bookmark?.pattern != @pattern { return }
+  progress.set_bookmark(
+    if @is_solved { none } else { Bookmark { pattern: @pattern, choices: @attempt.choices } }
+  )
+}
 
 fn linked_pattern() -> Pattern? {
   Pattern.parse(try router.query("lesson"), try router.query("pattern"))
@@ -140,6 +164,7 @@ pub action open_lesson(lesson: Lesson) {
     if not is_sure { return }
   }
 
+  if linked_pattern() is not none { router.replace("?") }
   @pattern = any_pattern(lesson)
   @attempt = Attempt(@pattern.puzzle())
   @is_unaided = true

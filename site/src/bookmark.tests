@@ -1,0 +1,56 @@
+import test_tabs { css, open_tab }
+import ./learner { fill, gap, hand_in, open_lesson, path }
+
+with test_tabs
+
+test "a half-filled kolam is still there after a reload" {
+  tab = open_tab(each("/", "/?lesson=2&pattern=1"))
+  tab.click(gap(1, 0))
+  tab.right_click(gap(2, 1))
+  (shown, chosen) = (path(tab, ".shown"), path(tab, ".chosen"))
+  tab.reload()
+  expect path(tab, ".shown") == shown and path(tab, ".chosen") == chosen
+}
+
+test "a reload is no way to get a free look" {
+  tab = open_lesson(2)
+  tab.right_click(gap(1, 2))
+  tab.reload()
+  _ = fill(tab, :half_turn)
+  hand_in(tab)
+  expect tab.is_visible("The kolam is complete.") and tab.count(css(".flower")) == 0
+}
+
+test "after a kolam is finished, the next visit opens the next lesson" {
+  tab = open_tab("/")
+  _ = fill(tab, :mirror)
+  hand_in(tab)
+  tab.reload()
+  expect tab.is_visible("Lesson 2 of 12")
+}
+
+test "looking at a link keeps the work that's unfinished" {
+  tab = open_tab("/")
+  tab.click(gap(1, 0))
+  tab.visit("/?lesson=6&pattern=1")
+  expect tab.is_visible("16 of 16 gaps left")
+  tab.visit("/")
+  expect tab.is_visible("4 of 5 gaps left")
+}
+
+test "once the learner moves on from a link, a reload doesn't go back to it" {
+  tab = open_lesson(2)
+  tab.click("Lesson 6: Quarter turn")
+  tab.reload()
+  expect tab.is_visible("Lesson 6 of 12")
+}
+
+test "damaged saves don't stop the page" {
+  tab = open_tab("/")
+  for key in ["kolam.bookmark", "kolam.doorstep", "kolam.pace"] {
+    tab.store(:local, key, `{"pattern":{"lesson":99,"seed":1}}`, is_heard: false)
+  }
+
+  tab.reload()
+  expect tab.is_visible("Lesson 1 of 12")
+}
