@@ -1,5 +1,6 @@
 import icons { Icon }
 import widgets/dialog
+import widgets/toasts
 import ./board { Board }
 import ./brief { Brief }
 import ./controls { Controls }
@@ -41,5 +42,6 @@ view Page() {
     <Gallery/>
     if @is_helping { <Help on.close={@is_helping = false}/> }
     <dialog.ConfirmDialog/>
+    <toasts.ToastList/>
   </div>
 }

@@ -7,6 +7,7 @@ import ./lessons
 import ./marking { Fault }
 import ./marks { Mark }
 import ./progress
+import ./sharing { Sharing }
 import ./wording
 
 pub view Drawing() {
@@ -27,6 +28,7 @@ pub view Outcome(drawn: Kolam) {
       }
       <Compare/>
       <Onward/>
+      <Sharing/>
     } else {
       <Parts drawn={drawn}/>
       <Compare/>
