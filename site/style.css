@@ -14,7 +14,9 @@
   --wash: #d4740f;
   --leaf: #9be86f;
   --well: light-dark(#f3e7d3, #2c1e1a);
-  --secondary: light-dark(#efe0c8, #3a2823);
+  --secondary: light-dark(#f2e4cd, #3a2823);
+  --input: light-dark(#857565, #9a877c);
+  --popover: light-dark(#fffaf1, #261a17);
   --border: light-dark(#e4d4bb, #40302a);
 }
 

@@ -6,6 +6,7 @@ import ./sight { Pace }
 
 pub view Controls() {
   <section class="stack" aria-label="Your part">
+    <p class="wide-only">"Each yellow diamond is a gap for you to fill."</p>
     <ul class="choices">
       <li>
         <Sample choice={:cross}/><div>"Press a gap once "<small>"and the lines cross."</small></div>

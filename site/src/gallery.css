@@ -2,7 +2,7 @@ nav { display: grid; gap: 1rem; margin-top: 1rem }
 header { display: flex; flex-wrap: wrap; gap: 0.1rem 1rem; align-items: baseline }
 h2 { font-size: 1.4rem }
 
-ol {
+ul {
   display: grid;
   grid-template-columns: repeat(6, minmax(0, 1fr));
   gap: 1rem;
@@ -26,5 +26,5 @@ li { margin: 0 }
 .petal { fill: var(--turmeric); stroke: #d9480f; stroke-width: 0.6 }
 
 @media (width < 52rem) {
-  ol { grid-template-columns: repeat(3, minmax(0, 1fr)); gap: 0.75rem }
+  ul { grid-template-columns: repeat(3, minmax(0, 1fr)); gap: 0.75rem }
 }

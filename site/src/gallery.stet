@@ -16,9 +16,9 @@ pub view Gallery() {
         "Get one right first time, with no second look, and it earns a flower."
       </p>
     </header>
-    <ol>
+    <ul>
       for lesson in 1..=lessons.count { <li><Tile lesson={lesson}/></li> }
-    </ol>
+    </ul>
   </nav>
 }
 

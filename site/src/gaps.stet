@@ -22,7 +22,7 @@ pub view GapButtons() {
         data-state={choice?.name else "open"}
         tabindex={if gap == @tab_stop { 0 } else { -1 }}
         on.focus={@visited = gap}
-        on.keydown={if keys.press_on_gap(event, gap) is some(next) { Window.focus(id_of(next)) }}
+        on.keydown={if keys.press_on_gap(event, gap) is some(next) { focus(next) }}
         on.click={game.toggle(gap)}
         on.contextmenu.prevent={game.choose(gap, :turn)}
       />
@@ -69,5 +69,7 @@ view GapButton(grid: Grid, gap: Point, ...button) {
     ...
   ></button>
 }
+
+pub fn focus(gap: Point) { Window.focus(id_of(gap)) }
 
 fn id_of(gap: Point) -> HtmlName { "gap_{gap.x}_{gap.y}" }

@@ -3,7 +3,7 @@ import widgets/shortcuts
 import ./keys
 
 pub view Help(on.close) {
-  <dialog.Dialog aria-label="How to play" on.close={on.close()}>
+  <dialog.Dialog class="help" aria-label="How to play" on.close={on.close()}>
     <div class="stack">
       <h2 tabindex="-1" autofocus>"How to play"</h2>
       <p>
@@ -28,7 +28,7 @@ pub view Help(on.close) {
       </ol>
       <h3>"Keys"</h3>
       <p>"Tab to the board, and move between its gaps with the arrow keys."</p>
-      <div>
+      <div class="sheets">
         <shortcuts.Sheet commands={keys.gap_commands}/>
         <shortcuts.Sheet commands={keys.page_commands}/>
       </div>

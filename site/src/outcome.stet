@@ -2,6 +2,7 @@
 import ./feedback
 import ./gallery { Flower }
 import ./game
+import ./gaps
 import ./kolam { Kolam }
 import ./lessons
 import ./marking { Fault }
@@ -33,9 +34,14 @@ pub view Outcome(drawn: Kolam) {
       <Parts drawn={drawn}/>
       <Compare/>
       <Explanation drawn={drawn}/>
-      <button class="primary" on.click={game.mend()}>"Mend it"</button>
+      <button class="primary" on.click={mend()}>"Mend it"</button>
     }
   </section>
+}
+
+fn mend() {
+  game.mend()
+  if game.attempt.open_gaps().first() is some(gap) { gaps.focus(gap) }
 }
 
 view Onward() {

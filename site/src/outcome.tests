@@ -66,7 +66,7 @@ test "mending opens only the gaps that were wrong" {
   expect tab.is_visible("1 gap to mend")
   tab.click("Mend it")
   expect tab.is_visible("1 of 5 gaps left") and tab.attribute(gap(2, 1), "data-state") == "open"
-  expect tab.is_disabled("Undo")
+  expect tab.is_disabled("Undo") and tab.is_focused(gap(2, 1))
 }
 
 test "the answer and the other method can each be acted out over the learner's line" {
