@@ -11,9 +11,10 @@ import ./symmetry { Portion, Symmetry }
 const crossing_chance = 0.64
 
 // More candidates would make handsomer patterns, but the same few would keep coming up.
-const candidates = 10
+const candidates = 16
 
-// The same seed always gives the same puzzle.
+// The same seed always gives the same puzzle. Links and saved kolams hold only their seeds, so any
+// change to this file changes what they show.
 pub fn generate(grid: Grid, symmetry: Symmetry, seed: Int) -> Puzzle {
   claim result.symmetry == symmetry and result.target.grid == grid
 
@@ -40,7 +41,7 @@ fn next_puzzle(edit rng: random.Rng, grid: Grid, symmetry: Symmetry) -> Puzzle {
 fn sketch(edit rng: random.Rng, grid: Grid, portion: Portion) -> Kolam {
   var crossings = Set<Point>()
   for gap in grid.gaps() {
-    if rng.chance(crossing_chance) { crossings.add(gap) }
+    if rng.float() < crossing_chance { crossings.add(gap) }
   }
 
   // The edge's second half follows its first, or most sketches would be rejected.

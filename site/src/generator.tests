@@ -51,3 +51,14 @@ test "patterns vary, and seldom leave a dot alone" {
   expect seen.size >= 35
   expect with_rings <= 2
 }
+
+test "the smallest diamond seldom leaves a dot alone, though it has four tips" {
+  symmetry = Symmetry { portion: :half, method: :turning }
+  var with_rings = 0
+  for seed in 0..100 {
+    lines = loops.trace(generate(:small_diamond, symmetry, seed).target)
+    if lines.any(line => line.size == 4) { with_rings += 1 }
+  }
+
+  expect with_rings <= 5
+}
