@@ -48,3 +48,23 @@ test "a tip of the shown portion is drawn whole, and no piece of it is left for 
   expect path(tab, ".shown").contains("M5 -65A7.07 7.07 0 0 1 5 -55")
   expect path(tab, ".chosen") == ""
 }
+
+test "a new pattern is never the one that was just on the board" {
+  tab = open_lesson(1)
+  for _ in 0..30 {
+    before = path(tab, ".shown")
+    tab.click("New pattern")
+    expect path(tab, ".shown") != before
+  }
+}
+
+test "pressing things at random never breaks the page" {
+  set_time_limit(120s)
+  tab = open_lesson(2)
+  if each(false, true) {
+    tab.click("Cross the rest")
+    tab.click("Draw the line")
+  }
+
+  tab.run_random_steps(120)
+}

@@ -78,6 +78,14 @@ fn first_to_explain() -> Point? {
   @mistakes.min_by(gap => marking.fault_at(@puzzle, kolam, gap) == :slip)
 }
 
+// A small grid has few good patterns, so a new seed often gives the one that's on the board.
+fn another_pattern(lesson: Lesson) -> Pattern {
+  loop {
+    candidate = any_pattern(lesson)
+    if candidate.puzzle() != @puzzle { return candidate }
+  }
+}
+
 pub fn choose(gap: Point, choice: Choice?) {
   var next = @attempt
   next.choose(gap, choice)
@@ -165,7 +173,7 @@ pub action open_lesson(lesson: Lesson) {
   }
 
   if linked_pattern() is not none { router.replace("?") }
-  @pattern = any_pattern(lesson)
+  @pattern = another_pattern(lesson)
   @attempt = Attempt(@pattern.puzzle())
   @is_unaided = true
   begin_filling()
