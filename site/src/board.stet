@@ -4,6 +4,7 @@ import ./game
 import ./gaps { GapButtons, MistakeButtons, ShownGaps }
 import ./guides { Guides }
 import ./marks { Marks }
+import ./review
 import ./sight
 import ./strokes
 import ./symmetry { Method, Symmetry }
@@ -15,12 +16,12 @@ pub view Board() {
     class="board floor"
     data-stage={game.stage.name}
     class.solved={game.is_solved}
-    class.comparing={game.acted_out is not none}
+    class.comparing={review.acted_out is not none}
   >
     <svg viewBox={strokes.view_box(@grid)} aria-hidden="true">
       <Guides symmetry={game.puzzle.symmetry} extent={strokes.extent(@grid)}/>
       if game.stage == :filling { <Unfinished/> } else { <Finished/> }
-      if game.acted_out is some(method) { <Comparison method={method}/> }
+      if review.acted_out is some(method) { <Comparison method={method}/> }
       <path class="dots" d={strokes.dots(@grid)}/>
       if game.stage == :marked and game.drawn is some(drawn) { <Marks drawn={drawn}/> }
     </svg>

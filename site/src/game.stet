@@ -1,21 +1,21 @@
 // The round that's being played.
-import router
 import extra/undo
 import widgets/dialog
 import ./attempt { Attempt }
 import ./bookmark { Bookmark }
+import ./dealer
 import ./grid { Point }
 import ./kolam { Choice }
-import ./lessons { Lesson, Pattern }
+import ./lessons { Lesson }
 import ./loops
 import ./marking
 import ./progress
+import ./review
 import ./sight { Pace }
-import ./symmetry { Method }
 
 pub type Stage = filling | drawing | marked
 
-var opening = opening_round()
+var opening = dealer.opening_round()
 pub var pattern = @opening.pattern
 pub var attempt = @opening.attempt()
 pub var stage = Stage.filling
@@ -24,10 +24,6 @@ pub var stage = Stage.filling
 // kolam shows its portion again, so that counts too.
 pub var is_unaided = @attempt.choices.is_empty()
 
-// The method that's being acted out over the learner's line, for them to compare.
-pub var acted_out: Method? = none
-
-var picked_mistake: Point? = none
 var history = undo.History<Attempt>.new()
 
 pub live puzzle = @attempt.puzzle
@@ -40,50 +36,18 @@ pub live lines = @drawn.map(kolam => loops.trace(kolam)) else []
 pub live mistakes = @drawn.map(kolam => marking.mistakes(@puzzle, kolam)) else []
 pub live is_solved = @stage == :marked and @mistakes.is_empty()
 
-// The mistake that's being explained. Until one is picked, a mix-up has the most to teach.
-pub live examined = @picked_mistake else first_to_explain()
-
 // The loops are drawn together, so the longest one sets the time.
 pub live drawing_time = 1.5s + 25ms * (@lines.map(line => line.size).max() else 0)
-
-// A link comes first, then unfinished work, and then the first lesson that's still to do.
-fn opening_round() -> Bookmark {
-  if linked_pattern() is some(linked) and linked != progress.bookmark?.pattern {
-    return Bookmark { pattern: linked }
-  }
-
-  progress.bookmark
-    else Bookmark { pattern: any_pattern(progress.doorstep.first_unfinished() else 1) }
-}
 
 task keep_bookmark {
   restart on @attempt, @is_solved
 
   // Only looking at a friend's link mustn't lose the learner's own work.
-  is_only_looking = @attempt.choices.is_empty() and linked_pattern() == @pattern
+  is_only_looking = @attempt.choices.is_empty() and dealer.linked_pattern() == @pattern
   if is_only_looking and progress.bookmark?.pattern != @pattern { return }
   progress.set_bookmark(
     if @is_solved { none } else { Bookmark { pattern: @pattern, choices: @attempt.choices } }
   )
-}
-
-fn linked_pattern() -> Pattern? {
-  Pattern.parse(try router.query("lesson"), try router.query("pattern"))
-}
-
-fn any_pattern(lesson: Lesson) -> Pattern { Pattern { lesson, seed: Random.below(lessons.seeds) } }
-
-fn first_to_explain() -> Point? {
-  kolam = try @drawn
-  @mistakes.min_by(gap => marking.fault_at(@puzzle, kolam, gap) == :slip)
-}
-
-// A small grid has few good patterns, so a new seed often gives the one that's on the board.
-fn another_pattern(lesson: Lesson) -> Pattern {
-  loop {
-    candidate = any_pattern(lesson)
-    if candidate.puzzle() != @puzzle { return candidate }
-  }
 }
 
 pub fn choose(gap: Point, choice: Choice?) {
@@ -144,13 +108,6 @@ pub fn end_drawing() {
   if @is_solved { progress.record(@pattern, has_flower: @is_unaided) }
 }
 
-pub fn examine(gap: Point) {
-  @picked_mistake = gap
-  @acted_out = none
-}
-
-pub fn act_out(method: Method?) { @acted_out = method }
-
 // Opens the wrong gaps again, and keeps the right ones.
 pub fn mend() {
   for gap in copy @mistakes { @attempt.choose(gap, none) }
@@ -172,8 +129,8 @@ pub action open_lesson(lesson: Lesson) {
     if not is_sure { return }
   }
 
-  if linked_pattern() is not none { router.replace("?") }
-  @pattern = another_pattern(lesson)
+  dealer.forget_link()
+  @pattern = dealer.another_pattern(lesson, @puzzle)
   @attempt = Attempt(@pattern.puzzle())
   @is_unaided = true
   begin_filling()
@@ -183,8 +140,7 @@ pub action open_lesson(lesson: Lesson) {
 
 fn begin_filling() {
   @history.clear()
-  @picked_mistake = none
-  @acted_out = none
   @stage = :filling
+  review.reset()
   sight.restore()
 }

@@ -2,6 +2,7 @@
 import ./game
 import ./grid { Grid, Point }
 import ./keys
+import ./review
 import ./sight
 import ./strokes
 import ./wording
@@ -50,8 +51,8 @@ pub view MistakeButtons() {
       grid={@grid}
       gap={gap}
       aria-label="Mistake: {wording.gap_name(@grid, gap)}"
-      aria-pressed={gap == game.examined}
-      on.click={game.examine(gap)}
+      aria-pressed={gap == review.examined}
+      on.click={review.examine(gap)}
     />
   }
 }

@@ -4,13 +4,14 @@ import ./game
 import ./grid { Point }
 import ./kolam { Kolam }
 import ./marking { Fault }
+import ./review
 import ./strokes
 import ./symmetry { Method }
 
 pub view Marks(drawn: Kolam) {
   live symmetry = game.puzzle.symmetry
 
-  if game.acted_out is none and game.examined is some(gap) {
+  if review.acted_out is none and review.examined is some(gap) {
     if marking.fault_at(game.puzzle, drawn, gap) == :mix_up {
       <Trail
         class="mistaken"
@@ -22,7 +23,7 @@ pub view Marks(drawn: Kolam) {
     <Trail class="intended" from={@symmetry.source(gap)} to={gap} method={@symmetry.method}/>
   }
   for gap in game.mistakes key gap {
-    <g transform="translate({strokes.place(gap)})" class.examined={gap == game.examined}>
+    <g transform="translate({strokes.place(gap)})" class.examined={gap == review.examined}>
       <Mark fault={marking.fault_at(game.puzzle, drawn, gap)}/>
     </g>
   }

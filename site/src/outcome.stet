@@ -8,6 +8,7 @@ import ./lessons
 import ./marking { Fault }
 import ./marks { Mark }
 import ./progress
+import ./review
 import ./sharing { Sharing }
 import ./wording
 
@@ -75,26 +76,26 @@ view Compare() {
   live stated = game.puzzle.symmetry.method
 
   <div class="segmented" role="group" aria-label="Compare">
-    <button aria-pressed={game.acted_out is none} on.click={game.act_out(none)}>"Yours"</button>
-    <button aria-pressed={game.acted_out == @stated} on.click={game.act_out(@stated)}>
+    <button aria-pressed={review.acted_out is none} on.click={review.act_out(none)}>"Yours"</button>
+    <button aria-pressed={review.acted_out == @stated} on.click={review.act_out(@stated)}>
       "The answer"
     </button>
     <button
-      aria-pressed={game.acted_out == @stated.other()}
-      on.click={game.act_out(@stated.other())}
+      aria-pressed={review.acted_out == @stated.other()}
+      on.click={review.act_out(@stated.other())}
     >
       "If {feedback.participle(@stated.other())}"
     </button>
   </div>
-  if game.acted_out is some(method) {
+  if review.acted_out is some(method) {
     <p class="muted">{feedback.on_comparison(method, @stated)}</p>
   }
 }
 
 view Explanation(drawn: Kolam) {
-  gap = game.examined else return
+  gap = review.examined else return
 
-  if game.acted_out is not none { return }
+  if review.acted_out is not none { return }
 
   <div class="explanation" aria-live="polite">
     <Sample fault={marking.fault_at(game.puzzle, drawn, gap)}/>
