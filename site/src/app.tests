@@ -23,7 +23,7 @@ test "pressing a gap makes its lines cross, then turn, then cross again" {
     tab.click(gap(1, -2))
     expect crosses(path(tab, ".chosen"), 1, -2) == is_crossing
     expect turns_in_row(path(tab, ".chosen"), 1, -2) == not is_crossing
-    expect tab.is_visible("4 of 5 gaps left")
+    expect tab.is_visible("4 of 5 gaps left") and tab.attribute(css("progress"), "value") == "1"
   }
 
   expect tab.name_of(gap(1, -2)) == "Row 1, between columns 2 and 3: cross"
@@ -67,4 +67,18 @@ test "pressing things at random never breaks the page" {
   }
 
   tab.run_random_steps(120)
+}
+
+test "the bird and the guides show the symmetry that's named" {
+  (lesson, title, moves, arrows) = each(
+    (1, "Mirror", "flip_across", 0),
+    (2, "Half turn", "half_turn", 2),
+    (5, "Two mirrors", "flip_across half_turn flip_down", 0),
+    (6, "Quarter turn", "quarter_right half_turn quarter_left", 4),
+  )
+  tab = open_lesson(lesson)
+  expect tab.is_visible(title) and tab.count(css(".example .copy")) == moves.words().list().size
+  for move in moves.words() { expect tab.count(css(".example [data-move={move}]")) == 1 }
+  expect tab.count(css(".board .arrow")) == arrows
+  expect tab.count(css(".board .mirror")) == if arrows == 0 { 1 } else { 0 }
 }

@@ -12,7 +12,7 @@ test "a half-filled kolam is still there after a reload" {
   expect path(tab, ".shown") == shown and path(tab, ".chosen") == chosen
 }
 
-test "a reload is no way to get a free look" {
+test "coming back to a half-filled kolam counts as a second look" {
   tab = open_lesson(2)
   tab.right_click(gap(1, 2))
   tab.reload()

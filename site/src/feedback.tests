@@ -65,6 +65,9 @@ test "mirroring a quarter turn spoils two quarters, and leaves the far one right
   expect path(tab, ".intended .trail") == "M-30 -20A36.06 36.06 0 0 1 20 -30"
 
   tab.click(gap(-2, 3))
+  expect explanation(tab)
+    == "A quarter turn carries the green gap here, so the lines should turn. "
+      + "A mirror would carry the dotted one here, where they cross, as yours do."
   expect path(tab, ".intended .trail") == "M-30 -20A36.06 36.06 0 0 0 -20 30"
 }
 
@@ -84,4 +87,10 @@ test "a right answer has no marks, and its loops are counted" {
   expect tab.is_visible("One unbroken line goes round all 9 dots.")
 }
 
-expect loop_count(3, 16) == "3 closed loops go round its 16 dots."
+test "a kolam of several loops says how many" {
+  tab = open_lesson(6)
+  _ = fill(tab, :quarter_turn)
+  hand_in(tab)
+  loops = tab.count(css(".board .line"))
+  expect loops > 1 and tab.is_visible("{loops} closed loops go round its 16 dots.")
+}

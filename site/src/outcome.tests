@@ -77,10 +77,10 @@ test "the answer and the other method can each be acted out over the learner's l
   expect tab.count(css(".board .copy")) == 0
 
   tab.click("The answer")
-  expect path(tab, "[data-move=quarter_right] path") == shown
+  expect path(tab, "[data-move=quarter_right] .answer") == shown
   tab.click("If mirrored")
   expect path(tab, "[data-move=flip_down] path") == shown
-  expect tab.count(css(".board [data-move=quarter_right]")) == 0
+  expect tab.count(css(".board [data-move=quarter_right], .board .answer")) == 0
 
   tab.click("Mend it")
   expect tab.count(css(".board .copy")) == 0
