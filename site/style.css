@@ -14,7 +14,7 @@
   --wash: #d4740f;
   --leaf: #9be86f;
   --well: light-dark(#f3e7d3, #2c1e1a);
-  --secondary: light-dark(#f2e4cd, #3a2823);
+  --secondary: light-dark(#f4e6d0, #3a2823);
   --input: light-dark(#857565, #9a877c);
   --popover: light-dark(#fffaf1, #261a17);
   --border: light-dark(#e4d4bb, #40302a);
@@ -33,6 +33,7 @@ h2, h3 { font-family: var(--font-heading) }
 }
 
 .masthead { display: flex; align-items: center; justify-content: space-between; gap: 1rem }
+.masthead .row { flex: none; gap: 0 }
 .masthead h1 { font-size: 2rem; color: var(--primary-text) }
 
 .practice {
@@ -73,7 +74,6 @@ h2, h3 { font-family: var(--font-heading) }
   .page { gap: 0.75rem; padding: 0.75rem 0.75rem 2rem }
   .masthead h1 { font-size: 1.5rem }
   .masthead p { display: none }
-  .masthead .row { flex-wrap: nowrap; gap: 0 }
   .masthead button span { position: absolute; width: 1px; overflow: hidden; clip-path: inset(50%) }
   .practice { grid-template-columns: minmax(0, 36rem); justify-content: center; gap: 0.75rem }
   .board { grid-area: auto }

@@ -8,7 +8,14 @@
 .gaps-left { width: 100%; max-width: none }
 .gaps-left progress { width: 100% }
 
-.fading { display: grid; gap: 0.6rem; padding: 0.85rem; border-radius: var(--radius); background: var(--well) }
+.fading {
+  display: grid;
+  gap: 0.6rem;
+  padding: 0.85rem;
+  border: 1px solid var(--border);
+  border-radius: var(--radius);
+}
+
 .fading p { min-height: 2lh }
 .fading .segmented, .fading button { flex: 1 }
 
