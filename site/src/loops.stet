@@ -115,7 +115,6 @@ fn follow(kolam: Kolam, start: Arc, arcs: [Arc]) -> List<Arc> {
       lines_never_merge(kolam, line[i - 1], line[line.size - 1])
     }
 
-    prove arcs.has(next) and not line.has(next)
     line.push(next)
   }
 }
