@@ -13,8 +13,8 @@ const crossing_chance = 0.64
 // More candidates would make handsomer patterns, but the same few would keep coming up.
 const candidates = 16
 
-// The same seed always gives the same puzzle. Links and saved kolams hold only their seeds, so any
-// change to this file changes what they show.
+// The same seed always gives the same puzzle. Links and saved kolams hold only their seeds, so
+// lessons.tests fails if a change to this file changes what they show.
 pub fn generate(grid: Grid, symmetry: Symmetry, seed: Int) -> Puzzle {
   claim result.symmetry == symmetry and result.target.grid == grid
 

@@ -13,6 +13,7 @@ pub type Seed = Int where 0 <= it < seeds
 // A lesson and a seed are all that it takes to make a puzzle again.
 pub data Pattern { lesson: Lesson, seed: Seed }
 
+// Links and saved kolams rely on these rows, so lessons.tests records them.
 table plan(lesson: Lesson) -> (Grid, Portion, Method) {
   1  => (:small_square, :half, :mirroring)
   2  => (:small_square, :half, :turning)
@@ -36,6 +37,8 @@ pub fn symmetry_of(lesson: Lesson) -> Symmetry {
 }
 
 pub fn Pattern.puzzle(self) -> Puzzle {
+  claim result.symmetry == symmetry_of(@lesson) and result.target.grid == grid_of(@lesson)
+
   generator.generate(grid_of(@lesson), symmetry_of(@lesson), @seed)
 }
 

@@ -1,0 +1,51 @@
+// The saves here are written as the first release wrote them, and the kolams are those that
+// lessons.tests records.
+import test_tabs { BrowserTab, css, open_blank_tab }
+import ./learner { crosses, gap, open_lesson, path }
+
+with test_tabs
+
+fn visit_with(key: Str, saved: Str) -> BrowserTab {
+  tab = open_blank_tab()
+  tab.store(:local, key, saved, is_heard: false)
+  tab.visit("/")
+  tab
+}
+
+// The gaps in the first four rows of lesson 9's grid, with an x for each one that's crossed.
+fn top_rows(drawing: Str) -> Text {
+  rows: List<(Int, List<Int>)> = [(-5, [0]), (-4, [-1, 1]), (-3, [-2, 0, 2]), (-2, [-3, -1, 1, 3])]
+  rows
+    .map(((y, xs)) => xs.map(x => if crosses(drawing, x, y) { "x" } else { "-" }).join(""))
+    .join(" ")
+}
+
+test "an old link still opens its kolam" {
+  tab = open_lesson(9, pattern: 2027)
+  expect top_rows(path(tab, ".shown")) == "x -- --- xx--"
+  expect tab.is_visible("Quarter turn") and tab.is_visible("24 of 24 gaps left")
+}
+
+test "an old doorstep still shows its kolams and its flowers" {
+  tab = visit_with(
+    "kolam.doorstep",
+    `{"finished":[[9,{"seed":2027,"has_flower":true}],[1,{"seed":5,"has_flower":false}]]}`,
+  )
+  drawing = tab.attribute(css("nav li:nth-child(9) .flour"), "d") else panic("it has no kolam")
+  expect top_rows(drawing) == "x -x --x xxx-"
+  expect tab.is_visible("Lesson 9: Quarter turn, finished with a flower")
+  expect tab.is_visible("Lesson 1: Mirror, finished")
+  expect tab.count(css("nav .flour")) == 2 and tab.count(css("nav .flower")) == 1
+  expect tab.is_visible("Lesson 2 of 12")
+}
+
+test "an old unfinished kolam still comes back" {
+  tab = visit_with(
+    "kolam.bookmark",
+    `{"pattern":{"lesson":9,"seed":2027},"choices":[[{"x":1,"y":-4},"cross"],[{"x":3,"y":-2},"turn"]]}`,
+  )
+  expect top_rows(path(tab, ".shown")) == "x -- --- xx--"
+  expect tab.is_visible("22 of 24 gaps left")
+  expect tab.attribute(gap(1, -4), "data-state") == "cross"
+  expect tab.attribute(gap(3, -2), "data-state") == "turn"
+}
