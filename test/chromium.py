@@ -81,6 +81,8 @@ class Tab:
         self.call("Page.addScriptToEvaluateOnNewDocument", source=HOLD_TIMERS)
         self.call("Emulation.setDeviceMetricsOverride",
                   width=1280, height=800, deviceScaleFactor=1, mobile=False)
+        self.call("Emulation.setEmulatedMedia",
+                  features=[{"name": "prefers-reduced-motion", "value": "no-preference"}])
         self.call("Page.navigate", url=f"{self.origin}/?lesson={lesson}&pattern=1")
         while not self.run("return !!document.querySelector('.board .gap')"):
             pass

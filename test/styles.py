@@ -1,6 +1,8 @@
 #!/usr/bin/env python3
 """Checks what only the style sheets decide, by looking at the built page in Chromium."""
+import colorsys
 import os
+import re
 import sys
 import unittest
 
@@ -11,6 +13,45 @@ import chromium
 def setUpModule():
     global tab
     tab = unittest.enterModuleContext(chromium.open_tab(os.environ["SITE"]))
+
+
+# Where the gap at (x, y) is copied from, by each way of completing a pattern.
+def mirror(x, y): return -x, y
+def half_turn(x, y): return -x, -y
+def two_mirrors(x, y): return -abs(x), -abs(y)
+def quarter_turn(x, y): return (x, y) if x <= 0 and y <= 0 else quarter_turn(y, -x)
+
+
+# A lesson of each symmetry, with its own way and the other one.
+LESSONS = [(1, mirror, half_turn), (2, half_turn, mirror),
+           (5, two_mirrors, quarter_turn), (6, quarter_turn, two_mirrors)]
+
+AT_REST = 60_000
+
+
+def color_name(color):
+    """What a person would call a bright color. The floor, and a faint line on it, have no name."""
+    if max(color) < 215:
+        return None
+    if min(color) > 215:
+        return "white"
+    hue = 360 * colorsys.rgb_to_hsv(*color)[0]
+    names = [("yellow", 38, 65), ("green", 80, 160), ("blue", 180, 250)]
+    return next((name for name, low, high in names if low <= hue <= high), f"{color}")
+
+
+def names_at(points):
+    return [color_name(color) for color in tab.colors_at(points)]
+
+
+def hidden_gaps():
+    ids = tab.run("return [...document.querySelectorAll('.board .gap')].map(it => it.id)")
+    return [tuple(int(number) for number in it.split("_")[1:]) for it in ids]
+
+
+def hand_in_crossings():
+    tab.click("Cross the rest")
+    tab.click("Draw the line")
 
 
 class Fading(unittest.TestCase):
@@ -46,6 +87,90 @@ class Fading(unittest.TestCase):
         tab.click("Look again")
         tab.seek(250)
         self.assertAlmostEqual(self.strengths()[0], 1, delta=0.05)
+
+
+class Copies(unittest.TestCase):
+    # Only a line that crosses passes through the middle of its gap.
+    def test_the_answer_and_the_other_method_cross_in_just_the_gaps_that_they_should(self):
+        for lesson, stated, other in LESSONS:
+            tab.open_lesson(lesson)
+            gaps = hidden_gaps()
+            sources = {way: names_at([way(*gap) for gap in gaps]) for way in (stated, other)}
+            self.assertNotEqual(sources[stated], sources[other])
+
+            hand_in_crossings()
+            tab.click("Skip to the end")
+            if_other = "If turned" if stated in (mirror, two_mirrors) else "If mirrored"
+            for button, way, color in [("The answer", stated, "green"), (if_other, other, "yellow")]:
+                with self.subTest(lesson=lesson, button=button):
+                    tab.click(button)
+                    tab.seek(AT_REST)
+                    self.assertEqual(names_at(gaps), [it and color for it in sources[way]])
+
+    def matrices(self, ms):
+        """What has been done to each of the bird's copies, as the a, b, c and d of its matrix."""
+        tab.seek(ms)
+        return [[round(number, 3) for number in matrix] for matrix in tab.run("""
+          const undoFrame = document.querySelector('.example > svg').getScreenCTM().inverse()
+          return [...document.querySelectorAll('.example .copy')]
+            .map(it => undoFrame.multiply(it.getScreenCTM()))
+            .map(it => [it.a, it.b, it.c, it.d])""")]
+
+    def test_on_its_way_a_turn_never_flips_and_a_mirror_never_swings(self):
+        for lesson, stated, _ in LESSONS:
+            tab.open_lesson(lesson)
+            journeys = zip(*(self.matrices(ms) for ms in [*range(0, 4500, 500), AT_REST]))
+            for journey in journeys:
+                with self.subTest(lesson=lesson, journey=journey):
+                    self.assertEqual(journey[0], [1, 0, 0, 1])
+                    self.assertTrue(any(it not in (journey[0], journey[-1]) for it in journey))
+                    for a, b, c, d in journey:
+                        if stated in (mirror, two_mirrors):
+                            self.assertEqual((b, c), (0, 0))
+                        else:
+                            self.assertAlmostEqual(a * d - b * c, 1, delta=0.01)
+
+
+class FinishedLine(unittest.TestCase):
+    def test_it_draws_itself_from_nothing_in_the_time_that_the_page_waits(self):
+        tab.open_lesson(3)
+        gaps = hidden_gaps()
+        hand_in_crossings()
+        time = tab.run("return parseFloat(document.querySelector('.finished').style.animationDuration)")
+
+        def gaps_reached(share):
+            tab.seek(share * time)
+            return sum(name is not None for name in names_at(gaps))
+
+        self.assertEqual(gaps_reached(0), 0)
+        self.assertTrue(0 < gaps_reached(0.3) < len(gaps))
+        self.assertEqual(gaps_reached(1), len(gaps))
+
+
+class Marks(unittest.TestCase):
+    def style(self, selector, name):
+        return tab.run(f"return getComputedStyle(document.querySelector('.board {selector}')).{name}")
+
+    def color(self, selector):
+        return color_name([int(it) for it in re.findall(r"\d+", self.style(selector, "stroke"))])
+
+    def test_they_look_as_the_words_say(self):
+        # A turn at (1, 0) is a slip, and a crossing at (1, 2) is what a mirror would give.
+        tab.open_lesson(2)
+        tab.click("gap_1_0")
+        tab.click("gap_1_0")
+        hand_in_crossings()
+        tab.click("Skip to the end")
+        self.assertEqual(self.color("circle.mix-up"), "yellow")
+        self.assertEqual(self.color("rect.slip"), "blue")
+        self.assertEqual(self.color(".intended .source"), "green")
+        self.assertEqual(self.color(".mistaken .source"), "yellow")
+        self.assertEqual(self.style(".intended .source", "strokeDasharray"), "none")
+        self.assertNotEqual(self.style(".mistaken .source", "strokeDasharray"), "none")
+
+    def test_the_mirror_is_the_dashed_line_that_its_lesson_speaks_of(self):
+        tab.open_lesson(1)
+        self.assertNotEqual(self.style(".mirror", "strokeDasharray"), "none")
 
 
 if __name__ == "__main__":

@@ -1,4 +1,5 @@
-// It's the style sheets that move each copy, so these measure where a real browser puts them.
+// It's the style sheets that move each copy, so these measure where a real browser puts them. They
+// see where a copy comes to rest, and test/styles.py watches how it gets there.
 import test_tabs { BrowserTab, css }
 import ./learner { Way, fill, hand_in, open_lesson }
 
