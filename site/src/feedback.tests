@@ -21,6 +21,7 @@ test "mirroring a half turn is named, and each gap that it changed is marked" {
   _ = fill(tab, :mirror)
   hand_in(tab)
   expect tab.is_focused(css("h3", text: "You used a mirror in place of a turn."))
+  expect tab.texts(css(".parts dt")) == ["Right half"]
   expect tab.texts(css(".parts dd")) == ["All mirrored, not turned"]
   expect marks(tab, "mix-up") == [(1, -2), (1, 2)] and marks(tab, "slip") == []
 }
@@ -77,6 +78,34 @@ test "turning in place of a mirror is named too" {
   hand_in(tab)
   expect tab.is_visible("You used a turn in place of a mirror.")
   expect tab.texts(css(".parts dd")) == ["All turned, not mirrored"]
+}
+
+test "turning in place of two mirrors spoils two quarters, and leaves the far one right" {
+  tab = open_lesson(5)
+  _ = fill(tab, :quarter_turn)
+  hand_in(tab)
+  expect tab.is_visible("You used a turn in place of a mirror.")
+  expect tab.texts(css(".parts dd"))
+    == ["All turned, not mirrored", "Correct", "All turned, not mirrored"]
+}
+
+test "one quarter that's all mirrored is named, but a single gap is only as if it were" {
+  tab = open_lesson(6)
+  _ = fill(tab, :quarter_turn)
+  tab.click(gap(2, -3))
+  tab.click(gap(0, 1))
+  is_whole = each(false, true)
+  if is_whole { tab.click(gap(3, -2)) }
+  hand_in(tab)
+  (headline, top_right) = if is_whole {
+    ("You used a mirror in place of a turn.", "All mirrored, not turned")
+  } else {
+    ("2 gaps to mend", "1 gap as if mirrored")
+  }
+
+  expect tab.texts(css("h3")) == [headline]
+  expect tab.texts(css(".parts dd")) == [top_right, "Correct", "1 slip"]
+  expect tab.texts(css(".parts .success")) == ["Correct"]
 }
 
 test "a right answer has no marks, and its loops are counted" {

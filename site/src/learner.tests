@@ -24,7 +24,7 @@ pub fn turns_in_row(drawing: Str, x: Int, y: Int) -> Bool {
 // Where the gap at (x, y) is copied from, by each way of completing a pattern.
 pub type Way = mirror | half_turn | two_mirrors | quarter_turn
 
-fn Way.source(self, x: Int, y: Int) -> (Int, Int) {
+pub fn Way.source(self, x: Int, y: Int) -> (Int, Int) {
   match self {
     :mirror => (-x, y)
     :half_turn => (-x, -y)
