@@ -6,7 +6,16 @@ import ./puzzle { Puzzle }
 pub type Attempt { pub readonly puzzle: Puzzle, pub readonly choices: Map<Point, Choice> }
   claim every gap, _ in @choices { @puzzle.hides(gap) }
 
-pub fn Attempt.new(take puzzle: Puzzle) -> Attempt { Attempt { puzzle, choices: Map() } }
+// Of the choices that are given, only those in hidden gaps are kept.
+pub fn Attempt.new(take puzzle: Puzzle, take choices: Map<Point, Choice> = Map()) -> Attempt {
+  claim identical(result.puzzle, old puzzle)
+  claim every gap: Point {
+    result.choices.get(gap) == if result.puzzle.hides(gap) { (old choices).get(gap) } else { none }
+  }
+
+  choices.retain((gap, _) => puzzle.hides(gap))
+  Attempt { puzzle, choices }
+}
 
 // Makes a choice in a hidden gap, or with none, clears it. No other place can be chosen in.
 pub fn Attempt.choose(edit self, gap: Point, choice: Choice?) {
@@ -30,7 +39,20 @@ pub fn Attempt.open_gaps(self) -> List<Point> {
 }
 
 pub fn Attempt.cross_the_rest(edit self) {
-  for gap in @open_gaps() { @choose(gap, :cross) }
+  claim identical(@puzzle, old @puzzle)
+  claim every gap: Point {
+    if @puzzle.hides(gap) { @choices.get(gap) == ((old @choices).get(gap) else :cross) }
+  }
+
+  open = @open_gaps()
+  for i, gap in open {
+    invariant every other: Point {
+      @choices.get(other)
+        == if open[..i].has(other) { some(Choice.cross) } else { (old @choices).get(other) }
+    }
+
+    @choose(gap, :cross)
+  }
 }
 
 // The shown portion joined to the learner's choices, once there's one in every hidden gap.

@@ -42,6 +42,36 @@ test "a second look forgoes the flower, but only for that pattern" {
   expect tab.count(css(".flower")) == 2
 }
 
+test "a change of pace that brings the portion back forgoes the flower" {
+  tab = open_lesson(2)
+  tab.right_click(gap(1, 2))
+  wait(30s)
+  tab.click(each("Quickly", "At once"))
+  expect tab.count(css(".board .shown:not(.fading)")) == 1
+  solve_half_turn(tab)
+  expect tab.name_of(tile(2)) == "Lesson 2: Half turn, finished"
+  expect tab.count(css(".flower")) == 0
+}
+
+test "nothing that leaves the portion as it was costs the flower" {
+  tab = open_lesson(2)
+  tab.press("l")
+  tab.click("Quickly")
+  _ = fill(tab, :half_turn)
+  tab.click("Quickly")
+  tab.click("Undo")
+  wait(10s)
+  tab.click("Slowly")
+  expect tab.count(css(".board .shown")) == 0
+
+  tab.click("Cross the rest")
+  tab.click("Draw the line")
+  tab.press("l")
+  wait(6s)
+  expect tab.name_of(tile(2)) == "Lesson 2: Half turn, finished with a flower"
+  expect tab.count(css(".praise")) == 1
+}
+
 test "the next lesson starts afresh" {
   tab = open_tab("/")
   _ = fill(tab, :mirror)

@@ -1,40 +1,30 @@
 // The round that's being played.
-import extra/undo
 import widgets/dialog
-import ./attempt { Attempt }
 import ./bookmark { Bookmark }
 import ./dealer
 import ./grid { Point }
 import ./kolam { Choice }
 import ./lessons { Lesson }
 import ./loops
-import ./marking
 import ./progress
 import ./review
+import ./round { Round }
 import ./sight { Pace }
 
-pub type Stage = filling | drawing | marked
+pub var round = Round(dealer.opening_round())
 
-var opening = dealer.opening_round()
-pub var pattern = @opening.pattern
-pub var attempt = @opening.attempt()
-pub var stage = Stage.filling
-
-// This is true until the learner looks again or mends a mistake. Coming back to a half-filled
-// kolam shows its portion again, so that counts too.
-pub var is_unaided = @attempt.choices.is_empty()
-
-var history = undo.History<Attempt>.new()
-
+pub live pattern = @round.pattern
+pub live attempt = @round.attempt
+pub live stage = @round.stage
+pub live is_unaided = @round.is_unaided
+pub live can_undo = @round.can_undo()
 pub live puzzle = @attempt.puzzle
 pub live gaps_left = @attempt.open_gaps().size
-pub live can_undo = @history.can_undo()
 
-// The learner's own kolam, once they've handed it in.
-pub live drawn = if @stage == :filling { none } else { @attempt.finished() }
+pub live drawn = @round.drawn()
 pub live lines = @drawn.map(kolam => loops.trace(kolam)) else []
-pub live mistakes = @drawn.map(kolam => marking.mistakes(@puzzle, kolam)) else []
-pub live is_solved = @stage == :marked and @mistakes.is_empty()
+pub live mistakes = @round.mistakes()
+pub live is_solved = @round.finished() is not none
 
 // The loops are drawn together, so the longest one sets the time.
 pub live drawing_time = 1.5s + 25ms * (@lines.map(line => line.size).max() else 0)
@@ -50,38 +40,17 @@ task keep_bookmark {
   )
 }
 
-pub fn choose(gap: Point, choice: Choice?) {
-  var next = @attempt
-  next.choose(gap, choice)
-  step_to(next)
-}
+pub fn choose(gap: Point, choice: Choice?) { @round.choose(gap, choice) }
 
 // An open gap is crossed first, since most gaps are.
 pub fn toggle(gap: Point) {
   choose(gap, if @attempt.choices.get(gap) == :cross { :turn } else { :cross })
 }
 
-pub fn cross_the_rest() {
-  var next = @attempt
-  next.cross_the_rest()
-  step_to(next)
-}
-
-fn step_to(take next: Attempt) {
-  if @stage != :filling or next == @attempt { return }
-  @history.record(replace(edit @attempt, next))
-  sight.begin_fading()
-}
-
-pub fn take_back() {
-  if @stage == :filling { @history.undo(edit @attempt) }
-}
-
-pub fn look_again() {
-  if @stage != :filling or sight.current == :clear { return }
-  @is_unaided = false
-  sight.restore()
-}
+pub fn cross_the_rest() { @round.cross_the_rest() }
+pub fn take_back() { @round.take_back() }
+pub fn look_again() { @round.look_again() }
+pub fn end_fade() { @round.end_fade() }
 
 // A fade that's under way starts over, so that it's all at one pace.
 pub fn set_pace(pace: Pace) {
@@ -90,8 +59,7 @@ pub fn set_pace(pace: Pace) {
 }
 
 pub fn finish() {
-  if @stage != :filling or @gaps_left > 0 { return }
-  @stage = :drawing
+  @round.hand_in()
   if Window.matches_media("(prefers-reduced-motion)") { end_drawing() }
 }
 
@@ -104,15 +72,13 @@ task draw_the_line {
 
 pub fn end_drawing() {
   if @stage != :drawing { return }
-  @stage = :marked
-  if @is_solved { progress.record(@pattern, has_flower: @is_unaided) }
+  @round.end_drawing()
+  progress.record(@round)
 }
 
-// Opens the wrong gaps again, and keeps the right ones.
 pub fn mend() {
-  for gap in copy @mistakes { @attempt.choose(gap, none) }
-  @is_unaided = false
-  begin_filling()
+  @round.mend()
+  review.reset()
 }
 
 // Deals a new pattern, after asking if that would sweep away unfinished work.
@@ -130,17 +96,8 @@ pub action open_lesson(lesson: Lesson) {
   }
 
   dealer.forget_link()
-  @pattern = dealer.another_pattern(lesson, @puzzle)
-  @attempt = Attempt(@pattern.puzzle())
-  @is_unaided = true
-  begin_filling()
+  @round = Round(Bookmark { pattern: dealer.another_pattern(lesson, @puzzle) })
+  review.reset()
   Window.focus("symmetry")
   Window.scroll_to("top")
-}
-
-fn begin_filling() {
-  @history.clear()
-  @stage = :filling
-  review.reset()
-  sight.restore()
 }

@@ -1,8 +1,8 @@
 // The learner's doorstep and their unfinished round, which are saved in the browser.
 import storage
 import ./bookmark { Bookmark }
-import ./doorstep { Doorstep, Finished }
-import ./lessons { Pattern }
+import ./doorstep { Doorstep }
+import ./round { Round }
 
 live saved = storage.slot("kolam.doorstep", Doorstep())
 pub live doorstep = @saved.value
@@ -12,6 +12,8 @@ pub live bookmark = @saved_bookmark.value
 
 pub fn set_bookmark(bookmark: Bookmark?) { @saved_bookmark.set(bookmark) }
 
-pub fn record(pattern: Pattern, has_flower: Bool) {
-  @saved.change(it => it.add(pattern.lesson, Finished { seed: pattern.seed, has_flower }))
+// This takes the round itself, so that no caller can keep a wrong kolam or award a flower.
+pub fn record(round: Round) {
+  kolam = round.finished() else return
+  @saved.change(it => it.add(round.pattern.lesson, kolam))
 }

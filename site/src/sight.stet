@@ -2,8 +2,7 @@
 // starts to fade when they make a choice.
 import json { Json }
 import storage
-
-pub type Sight = clear | fading | gone
+import ./game
 
 pub table Pace | label: Str | time: Duration {
   slowly       | "Slowly"   | 40s
@@ -16,19 +15,13 @@ Pace is Json
 live saved_pace = storage.slot("kolam.pace", Pace.slowly, shows_notice: false)
 pub live pace = @saved_pace.value
 
-pub var current = Sight.clear
+pub live current = game.round.sight
 
 task fade {
   run while @current == :fading
 
   await sleep(@pace.time)
-  @current = :gone
+  game.end_fade()
 }
-
-pub fn begin_fading() {
-  if @current == :clear { @current = :fading }
-}
-
-pub fn restore() { @current = :clear }
 
 pub fn set_pace(pace: Pace) { @saved_pace.set(pace) }

@@ -34,6 +34,17 @@ test "looking again brings the same portion back until the next choice" {
   expect is_fading(tab)
 }
 
+test "each pace takes its own time" {
+  (label, time) = each(("Slowly", 40s), ("Quickly", 10s), ("At once", 1s))
+  tab = open_lesson(2)
+  tab.click(label)
+  tab.click(gap(1, 0))
+  wait(time - 100ms)
+  expect is_fading(tab)
+  wait(100ms)
+  expect not is_shown(tab)
+}
+
 test "the pace can be changed during a fade, and is remembered" {
   tab = open_lesson(2)
   tab.click(gap(1, 0))

@@ -1,0 +1,194 @@
+// One go at one pattern, from the first look to the marking. The rule for a flower is kept here.
+import extra/undo
+import ./attempt { Attempt }
+import ./bookmark { Bookmark }
+import ./doorstep { Finished }
+import ./grid { Point }
+import ./kolam { Choice, Kolam }
+import ./lessons { Pattern }
+import ./marking
+
+pub type Stage = filling | drawing | marked
+
+// How well the shown portion can still be seen.
+pub type Sight = clear | fading | gone
+
+// Only this file can change a Round, so no handler can break these, even one that's added later.
+pub type Round {
+  pub readonly pattern: Pattern,
+  pub readonly attempt: Attempt,
+  pub readonly stage: Stage = :filling,
+  pub readonly sight: Sight = :clear,
+
+  // Whether a right answer would still earn a flower.
+  pub readonly is_unaided: Bool,
+  history: undo.History<Map<Point, Choice>> = undo.History.new(),
+}
+  // The puzzle is the one that the pattern names, and it's only handed in when it's full.
+  claim @attempt.puzzle == @pattern.puzzle()
+  claim every method { @pattern == old @pattern }
+  claim @stage == :filling or is_full(@attempt)
+
+  // Nobody earns a flower by choosing while the portion stays in full view.
+  claim if @is_unaided and @sight == :clear {
+    @attempt.choices.is_empty() and not @history.can_undo()
+  }
+
+  // The flower is lost by a second look or a second try, by nothing else, and for good.
+  claim every method {
+    @is_unaided
+      == (old @is_unaided
+        and not looks_again(old @sight, @sight)
+        and not tries_again(old @stage, @stage))
+  }
+
+  // The portion only starts to fade at a choice, and never goes without fading first.
+  claim every method {
+    if old @sight == :clear and @sight != :clear {
+      @sight == :fading and @attempt.choices != old @attempt.choices
+    }
+  }
+
+  // What has been handed in can't be changed without a second try.
+  claim every method {
+    if old @stage != :filling and @stage != :filling { identical(@attempt, old @attempt) }
+  }
+
+spec fn looks_again(before: Sight, after: Sight) -> Bool {
+  (before != :clear and after == :clear) or (before == :gone and after != :gone)
+}
+
+spec fn tries_again(before: Stage, after: Stage) -> Bool {
+  before != :filling and after == :filling
+}
+
+spec fn is_full(attempt: Attempt) -> Bool {
+  every gap: Point {
+    if attempt.puzzle.hides(gap) { attempt.choices.has(gap) }
+  }
+}
+
+spec fn is_right_at(attempt: Attempt, gap: Point) -> Bool {
+  attempt.choices.get(gap) == attempt.puzzle.target.at(gap)
+}
+
+// Coming back to a half-filled kolam shows its portion again, so that counts as a second look.
+pub fn Round.new(from: Bookmark) -> Round {
+  claim result.pattern == from.pattern and result.stage == :filling and result.sight == :clear
+  claim result.is_unaided == from.choices.is_empty()
+
+  Round {
+    pattern: from.pattern,
+    attempt: Attempt(from.pattern.puzzle(), choices: from.choices),
+    is_unaided: from.choices.is_empty(),
+  }
+}
+
+pub fn Round.can_undo(self) -> Bool { @history.can_undo() }
+
+pub fn Round.choose(edit self, gap: Point, choice: Choice?) {
+  claim if @stage == :filling and @attempt.puzzle.hides(gap) { @attempt.choices.get(gap) == choice }
+  claim every other: Point {
+    other == gap or @attempt.choices.get(other) == (old @attempt.choices).get(other)
+  }
+
+  var next = @attempt
+  next.choose(gap, choice)
+  @step_to(next)
+}
+
+pub fn Round.cross_the_rest(edit self) {
+  var next = @attempt
+  next.cross_the_rest()
+  @step_to(next)
+}
+
+fn Round.step_to(edit self, take next: Attempt) {
+  proved require identical(next.puzzle, @attempt.puzzle)
+
+  if @stage != :filling or next.choices == @attempt.choices { return }
+  @history.record(replace(edit @attempt, next).choices)
+  if @sight == :clear { @sight = :fading }
+}
+
+pub fn Round.take_back(edit self) {
+  if @stage != :filling or not @history.can_undo() { return }
+  var choices = copy @attempt.choices
+  @history.undo(edit choices)
+  @attempt = Attempt(@attempt.puzzle, choices: choices)
+}
+
+pub fn Round.end_fade(edit self) {
+  if @sight == :fading { @sight = :gone }
+}
+
+pub fn Round.look_again(edit self) {
+  claim if @stage == :filling { @sight == :clear }
+  claim identical(@attempt, old @attempt)
+
+  if @stage != :filling or @sight == :clear { return }
+  @sight = :clear
+  @is_unaided = false
+}
+
+pub fn Round.hand_in(edit self) {
+  claim if is_full(@attempt) { @stage != :filling }
+  claim identical(@attempt, old @attempt)
+
+  if @stage == :filling and @attempt.open_gaps().is_empty() { @stage = :drawing }
+}
+
+pub fn Round.end_drawing(edit self) {
+  if @stage == :drawing { @stage = :marked }
+}
+
+// The learner's own kolam, once they've handed it in.
+pub fn Round.drawn(self) -> Kolam? {
+  claim (result is none) == (@stage == :filling)
+
+  if @stage == :filling { none } else { @attempt.finished() }
+}
+
+pub fn Round.mistakes(self) -> List<Point> {
+  claim every gap: Point {
+    result.has(gap)
+      == (@stage != :filling and @attempt.puzzle.hides(gap) and not is_right_at(@attempt, gap))
+  }
+
+  marking.mistakes(@attempt.puzzle, @drawn() else return [])
+}
+
+// Opens the wrong gaps again, and keeps the right ones.
+pub fn Round.mend(edit self) {
+  claim if old @stage == :marked {
+    @stage == :filling and every gap: Point {
+      @attempt.choices.get(gap)
+        == if is_right_at(old @attempt, gap) { (old @attempt.choices).get(gap) } else { none }
+    }
+  }
+
+  if @stage != :marked { return }
+  target = @attempt.puzzle.target
+  var kept = copy @attempt.choices
+  kept.retain((gap, choice) => choice == target.at(gap))
+  @attempt = Attempt(@attempt.puzzle, choices: kept)
+  @history.clear()
+  @stage = :filling
+  @sight = :clear
+  @is_unaided = false
+}
+
+// What goes on the doorstep, once the kolam has been marked right.
+pub fn Round.finished(self) -> Finished? {
+  claim (result is not none)
+    == (@stage == :marked and every gap: Point {
+      if @attempt.puzzle.hides(gap) { is_right_at(@attempt, gap) }
+    })
+
+  claim if result is some(kolam) {
+    kolam.seed == @pattern.seed and kolam.has_flower == @is_unaided
+  }
+
+  if @stage != :marked or not @mistakes().is_empty() { return none }
+  Finished { seed: @pattern.seed, has_flower: @is_unaided }
+}
