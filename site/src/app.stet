@@ -5,10 +5,17 @@ import ./board { Board }
 import ./brief { Brief }
 import ./controls { Controls }
 import ./gallery { Gallery }
+import ./dealer
 import ./game
 import ./help { Help }
 import ./keys
 import ./outcome { Drawing, Outcome }
+import ./round { Round }
+
+// Starting the same pattern over would hide a second look, so every round comes from the dealer.
+claim before Round.new(from) {
+  dealer.opening_round returned from or dealer.another_pattern returned from.pattern
+}
 
 view Page() {
   var is_helping = false

@@ -5,5 +5,12 @@ import ./kolam { Choice }
 import ./lessons { Pattern }
 
 // The puzzle is made afresh from its seed, so nothing that was saved can break its rules.
-pub data Bookmark { pattern: Pattern, choices: Map<Point, Choice> = Map() }
+pub data Bookmark {
+  pattern: Pattern,
+  choices: Map<Point, Choice> = Map(),
+
+  // The choices can't show this by themselves, since they may all have been taken back.
+  is_begun: Bool = false,
+}
+
 pub Bookmark is Json

@@ -1,4 +1,4 @@
-import test_tabs { css, open_tab }
+import test_tabs { css, open_tab, wait }
 import ./learner { fill, gap, hand_in, open_lesson, path }
 
 with test_tabs
@@ -19,6 +19,48 @@ test "coming back to a half-filled kolam counts as a second look" {
   _ = fill(tab, :half_turn)
   hand_in(tab)
   expect tab.is_visible("The kolam is complete.") and tab.count(css(".flower")) == 0
+}
+
+test "emptying the board before a reload doesn't make a second look into a first" {
+  tab = open_tab(each("/", "/?lesson=1&pattern=1"))
+  tab.click(gap(1, 0))
+  wait(40s)
+  if each(false, true) { tab.click("Look again") }
+  tab.click("Undo")
+  tab.reload()
+  if each(false, true) { tab.reload() }
+  _ = fill(tab, :mirror)
+  hand_in(tab)
+  expect tab.is_visible("The kolam is complete.") and tab.count(css(".flower")) == 0
+}
+
+test "a mended kolam doesn't earn its flower by being opened again from its link" {
+  tab = open_lesson(2)
+  _ = fill(tab, :mirror)
+  hand_in(tab)
+  tab.click("Mend it")
+  _ = fill(tab, :half_turn)
+  hand_in(tab)
+
+  tab.reload()
+  _ = fill(tab, :half_turn)
+  hand_in(tab)
+  expect tab.is_visible("The kolam is complete.") and tab.count(css(".flower")) == 0
+
+  tab.visit("/?lesson=2&pattern=2")
+  _ = fill(tab, :half_turn)
+  hand_in(tab)
+  expect tab.count(css(".flower")) == 2
+}
+
+test "a reload before the first choice keeps the pattern, and the chance of a flower" {
+  tab = open_tab(each("/", "/?lesson=1&pattern=1"))
+  shown = path(tab, ".shown")
+  tab.reload()
+  expect path(tab, ".shown") == shown
+  _ = fill(tab, :mirror)
+  hand_in(tab)
+  expect tab.count(css(".flower")) == 2
 }
 
 test "after a kolam is finished, the next visit opens the next lesson" {

@@ -8,7 +8,8 @@ import ./puzzle { Puzzle }
 // A link comes first, then unfinished work, and then the first lesson that's still to do.
 pub fn opening_round() -> Bookmark {
   if linked_pattern() is some(linked) and linked != progress.bookmark?.pattern {
-    return Bookmark { pattern: linked }
+    is_on_doorstep = progress.doorstep.finished.get(linked.lesson)?.seed == linked.seed
+    return Bookmark { pattern: linked, is_begun: is_on_doorstep }
   }
 
   progress.bookmark

@@ -29,15 +29,15 @@ pub live is_solved = @round.finished() is not none
 // The loops are drawn together, so the longest one sets the time.
 pub live drawing_time = 1.5s + 25ms * (@lines.map(line => line.size).max() else 0)
 
+live bookmark = @round.bookmark()
+
 task keep_bookmark {
-  restart on @attempt, @is_solved
+  restart on @bookmark
 
   // Only looking at a friend's link mustn't lose the learner's own work.
   is_only_looking = @attempt.choices.is_empty() and dealer.linked_pattern() == @pattern
   if is_only_looking and progress.bookmark?.pattern != @pattern { return }
-  progress.set_bookmark(
-    if @is_solved { none } else { Bookmark { pattern: @pattern, choices: @attempt.choices } }
-  )
+  progress.set_bookmark(@bookmark)
 }
 
 pub fn choose(gap: Point, choice: Choice?) { @round.choose(gap, choice) }

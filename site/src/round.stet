@@ -72,16 +72,41 @@ spec fn is_right_at(attempt: Attempt, gap: Point) -> Bool {
   attempt.choices.get(gap) == attempt.puzzle.target.at(gap)
 }
 
-// Coming back to a half-filled kolam shows its portion again, so that counts as a second look.
+// Coming back to a kolam that was begun shows its portion again, so that counts as a second look.
 pub fn Round.new(from: Bookmark) -> Round {
   claim result.pattern == from.pattern and result.stage == :filling and result.sight == :clear
-  claim result.is_unaided == from.choices.is_empty()
+  claim result.is_unaided == (from.choices.is_empty() and not from.is_begun)
 
   Round {
     pattern: from.pattern,
     attempt: Attempt(from.pattern.puzzle(), choices: from.choices),
-    is_unaided: from.choices.is_empty(),
+    is_unaided: from.choices.is_empty() and not from.is_begun,
   }
+}
+
+// What's saved for the next visit, until the kolam is finished.
+pub fn Round.bookmark(self) -> Bookmark? {
+  claim (result is none) == (@finished() is not none)
+
+  if @finished() is not none { return none }
+  Bookmark {
+    pattern: @pattern,
+    choices: @attempt.choices,
+    is_begun: @sight != :clear or not @is_unaided,
+  }
+}
+
+// Leaving and coming back loses no work, and is never a way to look again for free.
+pub proof fn coming_back_is_fair(round: Round, saved: Bookmark) {
+  require round.bookmark() == saved
+
+  spec resumed = Round(saved)
+  claim resumed.pattern == round.pattern
+  claim every gap: Point {
+    resumed.attempt.choices.get(gap) == round.attempt.choices.get(gap)
+  }
+
+  claim resumed.is_unaided == (round.is_unaided and not looks_again(round.sight, resumed.sight))
 }
 
 pub fn Round.can_undo(self) -> Bool { @history.can_undo() }
