@@ -6,6 +6,13 @@ import ./lessons { Lesson, Seed }
 pub data Finished { seed: Seed, has_flower: Bool }
 
 pub type Doorstep { pub readonly finished: Map<Lesson, Finished> }
+  claim every method {
+    every lesson: Lesson {
+      (if old @finished.has(lesson) { @finished.has(lesson) })
+        and (if old @has_flower(lesson) { @has_flower(lesson) })
+    }
+  }
+
 pub Doorstep is Json
 
 pub fn Doorstep.new() -> Doorstep { Doorstep { finished: Map() } }
@@ -17,6 +24,13 @@ pub fn Doorstep.has_flower(self, lesson: Lesson) -> Bool {
 // The newest kolam takes its lesson's place, unless that would lose a flower.
 pub fn Doorstep.add(edit self, lesson: Lesson, kolam: Finished) {
   claim @finished.has(lesson)
+  claim @finished.get(lesson)
+    == if old @has_flower(lesson) and not kolam.has_flower {
+      (old @finished).get(lesson)
+    } else {
+      some(kolam)
+    }
+
   claim @has_flower(lesson) == (kolam.has_flower or old @has_flower(lesson))
   claim every other: Lesson {
     other == lesson or @finished.get(other) == (old @finished).get(other)
@@ -26,6 +40,12 @@ pub fn Doorstep.add(edit self, lesson: Lesson, kolam: Finished) {
 }
 
 pub fn Doorstep.first_unfinished(self) -> Lesson? {
+  claim if result is some(first) {
+    not @finished.has(first) and every lesson in 1..first { @finished.has(lesson) }
+  } else {
+    every lesson: Lesson { @finished.has(lesson) }
+  }
+
   for lesson in 1..=lessons.count {
     if not @finished.has(lesson) { return lesson }
   }

@@ -34,10 +34,24 @@ pub fn Arc.reversed(self) -> Arc {
   Arc { dot: @dot, toward: @toward.next(not @is_clockwise), is_clockwise: not @is_clockwise }
 }
 
+// The direction from where an arc starts to where it ends.
+spec fn Arc.heading(self) -> (Int, Int) {
+  from = @reversed().toward
+  (@toward.dx - from.dx, @toward.dy - from.dy)
+}
+
 // The arc that this one leads on to.
 pub fn Arc.next(self, kolam: Kolam) -> Arc {
   require kolam.grid.has_dot(@dot)
   claim kolam.grid.has_dot(result.dot)
+
+  // The line never jumps. It goes on from where this arc ends, and changes dots only to cross.
+  claim result.reversed().toward.of(result.dot) == @toward.of(@dot)
+  claim (result.dot != @dot) == (kolam.at(@toward.of(@dot)) == :cross)
+
+  // It never doubles back, and it goes straight on through a crossing.
+  claim result != @reversed()
+  claim if result.dot != @dot { result.heading() == @heading() }
 
   match kolam.at(@toward.of(@dot)) {
     :turn => Arc { ..self, toward: @toward.next(@is_clockwise) }

@@ -11,6 +11,15 @@ pub type Fault = mix_up | slip
 // A part is swapped if all of it is what the other method gives.
 pub type Verdict = right | swapped | flawed(mix_ups: Int, slips: Int)
 
+// The gap holds what the other method would put there. In the far quarter, where the two methods
+// agree, it holds what a mirror on the diagonal would.
+spec fn is_as_if_mixed_up(puzzle: Puzzle, drawn: Kolam, gap: Point) -> Bool {
+  other = Symmetry { ..puzzle.symmetry, method: puzzle.symmetry.method.other() }
+  is_far = other.portion == :quarter and gap.x > 0 and gap.y > 0
+  drawn.at(gap)
+    == puzzle.target.at(if is_far { Point { x: -gap.y, y: -gap.x } } else { other.source(gap) })
+}
+
 // The gaps that were chosen wrongly, in reading order.
 pub fn mistakes(puzzle: Puzzle, drawn: Kolam) -> List<Point> {
   claim every gap: Point {
@@ -22,13 +31,29 @@ pub fn mistakes(puzzle: Puzzle, drawn: Kolam) -> List<Point> {
 
 // Why a gap that's wrong is wrong.
 pub fn fault_at(puzzle: Puzzle, drawn: Kolam, gap: Point) -> Fault {
+  claim if puzzle.hides(gap) { (result == :mix_up) == is_as_if_mixed_up(puzzle, drawn, gap) }
+
   if follows_other_method(puzzle, drawn, gap) { :mix_up } else { :slip }
 }
 
 pub fn verdict(puzzle: Puzzle, drawn: Kolam, part: Part) -> Verdict {
+  spec in_part = puzzle.hidden_gaps().filter(gap => puzzle.symmetry.portion.part_at(gap) == part)
+  spec missed = mistakes(puzzle, drawn).filter(gap => puzzle.symmetry.portion.part_at(gap) == part)
+  claim (result == :right) == missed.is_empty()
+  claim (result == :swapped)
+    == (not missed.is_empty() and every gap in in_part { is_as_if_mixed_up(puzzle, drawn, gap) })
+  claim if result is :flawed(mix_ups, slips) {
+    mix_ups == missed.count(gap => is_as_if_mixed_up(puzzle, drawn, gap))
+      and mix_ups + slips == missed.size
+  }
+
   portion = puzzle.symmetry.portion
   gaps = puzzle.hidden_gaps().filter(gap => portion.part_at(gap) == part)
   wrong = mistakes(puzzle, drawn).filter(gap => portion.part_at(gap) == part)
+  prove every gap in gaps {
+    follows_other_method(puzzle, drawn, gap) == is_as_if_mixed_up(puzzle, drawn, gap)
+  }
+
   if wrong.is_empty() { return :right }
   if gaps.all(gap => follows_other_method(puzzle, drawn, gap)) { return :swapped }
 

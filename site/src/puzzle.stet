@@ -1,7 +1,7 @@
 // A puzzle is a symmetric kolam that's fair to ask for.
 import ./grid { Point }
 import ./kolam { Kolam }
-import ./symmetry { Portion, Symmetry }
+import ./symmetry { Method, Portion, Symmetry }
 
 // Only this file can make a Puzzle, so these hold for every one that a learner sees.
 pub type Puzzle { pub readonly symmetry: Symmetry, pub readonly target: Kolam }
@@ -33,6 +33,28 @@ pub proof fn has_one_answer(puzzle: Puzzle, answer: Kolam) {
   claim every point: Point { answer.at(point) == puzzle.target.at(point) }
 }
 
+// What each symmetry means, in bare coordinates. This shares nothing with symmetry.stet, so a slip
+// in its tables can't change the claim along with the code.
+spec fn looks_like(kolam: Kolam, portion: Portion, method: Method) -> Bool {
+  every point: Point {
+    Point { x, y } = point
+    here = kolam.at(point)
+    match (portion, method) {
+      (:half, :mirroring) => here == kolam.at(Point { x: -x, y })
+      (:half, :turning) => here == kolam.at(Point { x: -x, y: -y })
+      (:quarter, :mirroring) =>
+        here == kolam.at(Point { x: -x, y }) and here == kolam.at(Point { x, y: -y })
+      (:quarter, :turning) => here == kolam.at(Point { x: -y, y: x })
+    }
+  }
+}
+
+// A target has the symmetry that's stated, and never the other one as well.
+pub proof fn looks_as_stated(puzzle: Puzzle, method: Method) {
+  claim looks_like(puzzle.target, puzzle.symmetry.portion, method)
+    == (method == puzzle.symmetry.method)
+}
+
 // Makes a puzzle from the shown portion of a sketch, or rejects it.
 pub fn Puzzle.of(sketch: Kolam, symmetry: Symmetry) -> Puzzle? {
   spec portion = symmetry.portion
@@ -50,6 +72,10 @@ pub fn Puzzle.of(sketch: Kolam, symmetry: Symmetry) -> Puzzle? {
 
 // Whether this point is a gap that the learner has to fill in.
 pub fn Puzzle.hides(self, point: Point) -> Bool {
+  claim result
+    == (@target.grid.has_gap(point)
+      and (point.x > 0 or (@symmetry.portion == :quarter and point.y > 0)))
+
   @target.grid.has_gap(point) and not @symmetry.portion.shows(point)
 }
 

@@ -1,5 +1,3 @@
-import ./symmetry { Method }
-
 fn points(pairs: [(Int, Int)]) -> List<Point> { pairs.map(((x, y)) => Point { x, y }) }
 
 fn sketch(crossings: [(Int, Int)]) -> Kolam {

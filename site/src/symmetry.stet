@@ -72,6 +72,10 @@ pub fn Portion.flip(self, point: Point) -> Point {
 pub fn Portion.part_at(self, point: Point) -> Part? {
   claim (result is none) == @shows(point)
   claim if result is some(part) { @parts().has(part) }
+  claim if self == :quarter {
+    (result == :top_right) == (point.x > 0 and point.y <= 0)
+      and (result == :bottom_left) == (point.x <= 0 and point.y > 0)
+  }
 
   if @shows(point) { return none }
   if self == :half { return :right_half }
@@ -112,6 +116,9 @@ pub fn Symmetry.mistaken_source(self, point: Point) -> Point {
   claim if @portion.part_at(point) is some(part) and part != :bottom_right {
     part.move(@method.other()).apply(result) == point
   }
+
+  claim if @portion.part_at(point) == :bottom_right { result == Point { x: -point.y, y: -point.x } }
+  claim @portion.shows(result)
 
   @portion.flip(@source(point))
 }
