@@ -1,7 +1,7 @@
 // The saves here are written as the first release wrote them, and the kolams are those that
 // lessons.tests records.
 import test_tabs { BrowserTab, css, open_blank_tab }
-import ./learner { crosses, gap, open_lesson, path }
+import ./learner { crosses, fill, gap, hand_in, open_lesson, path }
 
 with test_tabs
 
@@ -48,4 +48,15 @@ test "an old unfinished kolam still comes back" {
   expect tab.is_visible("22 of 24 gaps left")
   expect tab.attribute(gap(1, -4), "data-state") == "cross"
   expect tab.attribute(gap(3, -2), "data-state") == "turn"
+}
+
+test "the twelfth kolam finishes the doorstep, and the next visit starts again from the first" {
+  eleven = List.filled_by(11, i => "[{i + 1},\{\"seed\":0,\"has_flower\":false\}]").join(",")
+  tab = visit_with("kolam.doorstep", "\{\"finished\":[{eleven}]\}")
+  expect tab.is_visible("Lesson 12 of 12")
+  _ = fill(tab, :half_turn)
+  hand_in(tab)
+  expect tab.is_visible("That's every lesson finished. Each of them has more patterns to try.")
+  tab.reload()
+  expect tab.is_visible("Lesson 1 of 12") and tab.count(css("nav .flour")) == 12
 }

@@ -1,0 +1,149 @@
+// Plays the page at random, beside a plain model of the README's rules. Round's claims can't say
+// that a button, a key or a timer calls the right method, so this does.
+import test_tabs { BrowserTab, css, wait }
+import ./learner { crosses, gap, hand_in, open_lesson, path }
+
+with test_tabs
+
+const gaps: List<(Int, Int)> = [(1, -2), (2, -1), (1, 0), (2, 1), (1, 2)]
+const paces: List<(Text, Int)> = [("Slowly", 40), ("Quickly", 10), ("At once", 1)]
+
+type GapIndex = Int where 0 <= it < 5
+type PaceIndex = Int where 0 <= it < 3
+
+type Step =
+  | press(GapIndex)
+  | clear(GapIndex)
+  | cross_the_rest
+  | undo
+  | look_again
+  | set_pace(PaceIndex)
+  | pause
+  | reload
+  | hand_in
+
+type Steps = List<Step> where it.size <= 16
+
+data Model {
+  states: List<Text> = List.filled(5, "open"),
+  earlier: List<List<Text>> = [],
+  pace: PaceIndex = 0,
+
+  // How long the fade has still to run, which is none until it starts.
+  seconds_left: Int? = none,
+  can_earn_flower: Bool = true,
+}
+
+fn Model.change_to(edit self, take states: List<Text>) {
+  if states == @states { return }
+  @earlier.push(replace(edit @states, states))
+  if @seconds_left is none { @seconds_left = paces[@pace].1 }
+}
+
+fn Model.set(edit self, index: GapIndex, state: Str) {
+  var states = copy @states
+  states[index] = state
+  @change_to(states)
+}
+
+fn Model.look(edit self) {
+  if @seconds_left.take() is not none { @can_earn_flower = false }
+}
+
+// Fills the gaps that are open rightly, and hands the kolam in. If it's wrong, this looks at the
+// answer and goes back to mend it. If it's right, this goes on to another pattern.
+fn finish_round(tab: BrowserTab, edit model: Model, answer: [Text]) -> Bool {
+  for i, (x, y) in gaps {
+    if model.states[i] != "open" { continue }
+    tab.press_in(gap(x, y), if answer[i] == "cross" { "x" } else { "t" })
+    model.states[i] = answer[i]
+  }
+
+  hand_in(tab)
+  is_right = model.states == answer
+  expect tab.is_visible("The kolam is complete.") == is_right
+  expect (tab.count(css(".praise")) == 1) == (is_right and model.can_earn_flower)
+  tab.click("The answer")
+  tab.click(if is_right { "New pattern" } else { "Mend it" })
+
+  var next = Model { pace: model.pace, can_earn_flower: is_right }
+  for i, state in model.states {
+    if not is_right and state == answer[i] { next.states[i] = state }
+  }
+
+  model = next
+  is_right
+}
+
+fn read_answer(tab: BrowserTab) -> List<Text> {
+  shown = path(tab, ".shown")
+  gaps.map(((x, y)) => if crosses(shown, -x, -y) { "cross" } else { "turn" })
+}
+
+fn play(steps: [Step]) {
+  tab = open_lesson(2)
+  var model = Model {}, answer = read_answer(tab), has_flower = false
+  for step in steps {
+    match step {
+      :press(i) => {
+        tab.click(gap(gaps[i].0, gaps[i].1))
+        model.set(i, if model.states[i] == "cross" { "turn" } else { "cross" })
+      }
+      :clear(i) => {
+        tab.press_in(gap(gaps[i].0, gaps[i].1), "backspace")
+        model.set(i, "open")
+      }
+      :cross_the_rest => {
+        tab.press("r")
+        model.change_to(model.states.map(state => if state == "open" { "cross" } else { state }))
+      }
+      :undo => {
+        tab.press("ctrl+z")
+        if model.earlier.pop() is some(states) { model.states = states }
+      }
+      :look_again => {
+        tab.press("l")
+        model.look()
+      }
+      :set_pace(pace) => {
+        tab.click(paces[pace].0)
+        if pace != model.pace and (model.seconds_left else 0) > 0 { model.look() }
+        model.pace = pace
+      }
+      :pause => {
+        wait(15s)
+        model.seconds_left = model.seconds_left.map(left => max(0, left - 15))
+      }
+      :reload => {
+        tab.reload()
+        model.look()
+        model.earlier.clear()
+      }
+      :hand_in => {
+        could_earn_flower = model.can_earn_flower
+        if finish_round(tab, edit model, answer) {
+          has_flower = has_flower or could_earn_flower
+          answer = read_answer(tab)
+        }
+      }
+    }
+
+    expect gaps.filter_map(((x, y)) => tab.attribute(gap(x, y), "data-state")) == model.states
+    expect tab.is_enabled("Undo") == not model.earlier.is_empty()
+    expect (tab.count(css(".board .shown")) == 0) == (model.seconds_left == 0)
+    expect (tab.count(css(".board .shown:not(.fading)")) == 1) == (model.seconds_left is none)
+    expect tab.count(css(".board .copy, .board .mark, .board .line")) == 0
+    expect (tab.count(css("nav .flower")) == 1) == has_flower
+  }
+}
+
+test "the page agrees with a plain model, whatever the learner does" (steps: Steps) {
+  set_time_limit(5m)
+
+  // A lost flower only shows at the end, and it can take a second try to get there.
+  play(steps + [:hand_in, :hand_in])
+}
+
+test "the answer that was acted out doesn't stay on the board for the next pattern" {
+  play([:hand_in])
+}
