@@ -170,6 +170,7 @@ pub fn Round.end_drawing(edit self) {
 // The learner's own kolam, once they've handed it in.
 pub fn Round.drawn(self) -> Kolam? {
   claim (result is none) == (@stage == :filling)
+  claim if result is some(kolam) { kolam == @attempt.finished() }
 
   if @stage == :filling { none } else { @attempt.finished() }
 }
