@@ -93,7 +93,12 @@ pub fn trace(kolam: Kolam) -> List<List<Arc>> {
 
   arcs = arcs_of(kolam.grid)
   var lines = List<List<Arc>>()
-  for arc in arcs {
+  for i, arc in arcs {
+    // Every arc that's been passed is on one of the lines so far.
+    invariant every passed in arcs[..i] {
+      any line in lines { line.has(passed) or line.has(passed.reversed()) }
+    }
+
     if not lines.any(line => line.has(arc) or line.has(arc.reversed())) {
       lines.push(follow(kolam, arc, arcs))
     }
