@@ -1,5 +1,5 @@
 import test_tabs { css, open_tab, wait }
-import ./learner { fill, gap, hand_in, open_lesson, path }
+import ./learner { fill, gap, hand_in, open_lesson, path, tile }
 
 with test_tabs
 
@@ -78,6 +78,35 @@ test "looking at a link keeps the work that's unfinished" {
   expect tab.is_visible("16 of 16 gaps left")
   tab.visit("/")
   expect tab.is_visible("4 of 5 gaps left")
+}
+
+test "playing a link keeps the work that's unfinished" {
+  tab = open_tab("/")
+  tab.click(gap(1, 0))
+  tab.visit("/?lesson=2&pattern=1")
+  _ = fill(tab, :half_turn)
+  hand_in(tab)
+  tab.visit("/")
+  expect tab.is_visible("Lesson 1 of 12") and tab.is_visible("4 of 5 gaps left")
+}
+
+test "dealing a new pattern from a link keeps the work that's unfinished" {
+  tab = open_tab("/")
+  tab.click(gap(1, 0))
+  tab.visit("/?lesson=6&pattern=1")
+  tab.click("New pattern")
+  tab.click(tile(1))
+  expect tab.is_visible("4 of 5 gaps left")
+}
+
+test "a tab that was left open doesn't save over the work that was done in another" {
+  (idle, busy) = (open_tab("/"), open_tab("/"))
+  busy.click("Cross the rest")
+  busy.close()
+  _ = fill(idle, :mirror)
+  hand_in(idle)
+  idle.reload()
+  expect idle.is_visible("Lesson 1 of 12") and idle.is_visible("Every gap is filled.")
 }
 
 test "once the learner moves on from a link, a reload doesn't go back to it" {

@@ -1,5 +1,5 @@
 import test_tabs { BrowserTab, css, open_tab, wait }
-import ./learner { fill, gap, hand_in, open_lesson, path }
+import ./learner { fill, gap, hand_in, open_lesson, path, tile }
 
 with test_tabs
 
@@ -7,8 +7,6 @@ fn solve_half_turn(tab: BrowserTab) {
   _ = fill(tab, :half_turn)
   hand_in(tab)
 }
-
-fn tile(number: Int) -> Text { css("nav li:nth-child({number}) button") }
 
 test "a finished kolam goes on its lesson's tile, and stays there" {
   tab = open_lesson(2)

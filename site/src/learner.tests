@@ -7,6 +7,8 @@ pub fn open_lesson(lesson: Int, pattern: Int = 1) -> BrowserTab {
 
 pub fn gap(x: Int, y: Int) -> Text { css("#gap_{x}_{y}") }
 
+pub fn tile(lesson: Int) -> Text { css("nav li:nth-child({lesson}) button") }
+
 pub fn path(tab: BrowserTab, selector: Str) -> Text {
   tab.attribute(css(".board {selector}"), "d") else panic("{selector} has no path")
 }
