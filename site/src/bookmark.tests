@@ -1,5 +1,5 @@
-import test_tabs { css, open_tab, wait }
-import ./learner { fill, gap, hand_in, open_lesson, path, tile }
+import test_tabs { BrowserTab, css, open_tab, wait }
+import ./learner { Way, crosses, fill, gap, hand_in, open_lesson, path, tile }
 
 with test_tabs
 
@@ -124,4 +124,98 @@ test "damaged saves don't stop the page" {
 
   tab.reload()
   expect tab.is_visible("Lesson 1 of 12")
+}
+
+// The first two lessons have the same gaps.
+const gaps: List<(Int, Int)> = [(1, -2), (2, -1), (1, 0), (2, 1), (1, 2)]
+
+type OneOrTwo = Int where 1 <= it <= 2
+type GapIndex = Int where 0 <= it < 5
+
+type Step =
+  | press(GapIndex)
+  | undo
+  | solve
+  | new_pattern
+  | press_tile(OneOrTwo)
+  | follow_link(lesson: OneOrTwo, pattern: OneOrTwo)
+  | visit_again
+
+data Turn { tab: OneOrTwo, step: Step }
+type Turns = List<Turn> where it.size <= 12
+
+// An unfinished kolam, as the learner sees it.
+data Work { title: Text, shown: Text, chosen: Text }
+
+fn work_on(tab: BrowserTab) -> Work? {
+  if tab.count(css(".gap[data-state=cross], .gap[data-state=turn]")) == 0 { return none }
+  Work {
+    title: tab.texts(css(".brief small"))[0],
+    shown: path(tab, ".shown"),
+    chosen: path(tab, ".chosen"),
+  }
+}
+
+// A step may use up the work that's on its own board, and no other.
+fn change_board(tab: BrowserTab, edit owed: Set<Work>, step: fn()) {
+  before = work_on(tab)
+  step()
+  after = work_on(tab)
+  if after == before { return }
+  if before is some(work) { owed.swap_remove(work) }
+  if after is some(work) { owed.add(work) }
+}
+
+fn leave_by(tab: BrowserTab, button: Str) {
+  has_work = work_on(tab) is not none
+  tab.click(button)
+  if has_work { tab.click("Sweep it away") }
+}
+
+fn solve(tab: BrowserTab, edit owed: Set<Work>) {
+  way = if tab.texts(css(".brief h2")) == ["Mirror"] { Way.mirror } else { :half_turn }
+  for (x, y) in gaps {
+    (from_x, from_y) = way.source(x, y)
+    key = if crosses(path(tab, ".shown"), from_x, from_y) { "x" } else { "t" }
+    change_board(tab, edit owed, () => tab.press_in(gap(x, y), key))
+  }
+
+  change_board(tab, edit owed, () => {
+    tab.click("Draw the line")
+    tab.click("Skip to the end")
+  })
+}
+
+test "work is only lost by sweeping it away, whatever is done in two tabs" (turns: Turns) {
+  set_time_limit(5m)
+  tabs = [open_tab("/"), open_tab("/")]
+  var owed = Set<Work>()
+  for Turn { tab: number, step } in turns {
+    tab = tabs[number - 1]
+    is_filling = tab.count(css(".gap[data-state]")) == gaps.size
+    match step {
+      :press(i) => if is_filling {
+        change_board(tab, edit owed, () => tab.click(gap(gaps[i].0, gaps[i].1)))
+      }
+      :undo => change_board(tab, edit owed, () => tab.press("ctrl+z"))
+      :solve => if is_filling { solve(tab, edit owed) }
+      :new_pattern => change_board(tab, edit owed, () => leave_by(tab, "New pattern"))
+      :press_tile(lesson) => change_board(tab, edit owed, () => leave_by(tab, tile(lesson)))
+      :follow_link(lesson, pattern) => tab.visit("/?lesson={lesson}&pattern={pattern}")
+      :visit_again => tab.visit("/")
+    }
+  }
+
+  // On the next visit, the learner goes through all that they can find.
+  for tab in tabs { tab.close() }
+  later = open_tab("/")
+  for lesson in 1..=2 {
+    loop {
+      if work_on(later) is some(work) { owed.swap_remove(work) }
+      leave_by(later, tile(lesson))
+      if work_on(later) is none { break }
+    }
+  }
+
+  expect owed.size == 0
 }
