@@ -14,7 +14,9 @@ import ./round { Round }
 
 // Starting the same pattern over would hide a second look, so every round comes from the dealer.
 claim before Round.new(from) {
-  dealer.opening_round returned from or dealer.another_pattern returned from.pattern
+  dealer.opening_round returned from
+    or dealer.waiting_round returned some(from)
+    or dealer.another_pattern returned from.pattern
 }
 
 view Page() {
@@ -27,7 +29,7 @@ view Page() {
         <p>"See one part of the pattern. Turn or mirror it in your mind, and draw the rest."</p>
       </hgroup>
       <div class="row">
-        <button class="ghost" on.click={game.open_lesson(game.pattern.lesson)}>
+        <button class="ghost" on.click={game.new_pattern()}>
           <Icon name={icons.shuffle}/><span>"New pattern"</span>
         </button>
         <button class="ghost" on.click={@is_helping = true}>

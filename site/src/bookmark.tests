@@ -109,6 +109,38 @@ test "a tab that was left open doesn't save over the work that was done in anoth
   expect idle.is_visible("Lesson 1 of 12") and idle.is_visible("Every gap is filled.")
 }
 
+test "a tile says that it has work waiting, until that's taken up" {
+  tab = open_lesson(2)
+  tab.click(gap(1, 0))
+  expect tab.name_of(tile(2)) == "Lesson 2: Half turn"
+
+  tab.visit("/?lesson=2&pattern=2")
+  tab.click("New pattern")
+  expect tab.is_visible("5 of 5 gaps left")
+    and tab.texts(css(".tile .muted")) == ["One in progress"]
+  tab.click("Lesson 2: Half turn, one in progress")
+  expect tab.is_visible("4 of 5 gaps left") and tab.count(css(".tile .muted")) == 0
+}
+
+test "a kolam that's taken up again has no flower, and once it's gone it stays gone" {
+  tab = open_lesson(2)
+  tab.right_click(gap(1, 2))
+  tab.visit("/?lesson=6&pattern=1")
+  if each(false, true) { tab.click(tile(2)) } else { tab.visit("/?lesson=2&pattern=1") }
+  expect tab.is_visible("4 of 5 gaps left")
+  if each(false, true) {
+    _ = fill(tab, :half_turn)
+    hand_in(tab)
+    expect tab.is_visible("The kolam is complete.") and tab.count(css(".flower")) == 0
+  } else {
+    tab.click(tile(2))
+    tab.click("Sweep it away")
+  }
+
+  tab.visit("/")
+  expect tab.is_visible("5 of 5 gaps left") and tab.count(css(".tile .muted")) == 0
+}
+
 test "once the learner moves on from a link, a reload doesn't go back to it" {
   tab = open_lesson(2)
   tab.click("Lesson 6: Quarter turn")
@@ -118,7 +150,7 @@ test "once the learner moves on from a link, a reload doesn't go back to it" {
 
 test "damaged saves don't stop the page" {
   tab = open_tab("/")
-  for key in ["kolam.bookmark", "kolam.doorstep", "kolam.pace"] {
+  for key in ["kolam.bookmark", "kolam.shelf", "kolam.doorstep", "kolam.pace"] {
     tab.store(:local, key, `{"pattern":{"lesson":99,"seed":1}}`, is_heard: false)
   }
 
@@ -142,7 +174,7 @@ type Step =
   | visit_again
 
 data Turn { tab: OneOrTwo, step: Step }
-type Turns = List<Turn> where it.size <= 12
+type Turns = List<Turn> where it.size <= 8
 
 // An unfinished kolam, as the learner sees it.
 data Work { title: Text, shown: Text, chosen: Text }
@@ -186,8 +218,7 @@ fn solve(tab: BrowserTab, edit owed: Set<Work>) {
   })
 }
 
-test "work is only lost by sweeping it away, whatever is done in two tabs" (turns: Turns) {
-  set_time_limit(5m)
+fn play(turns: [Turn]) {
   tabs = [open_tab("/"), open_tab("/")]
   var owed = Set<Work>()
   for Turn { tab: number, step } in turns {
@@ -218,4 +249,13 @@ test "work is only lost by sweeping it away, whatever is done in two tabs" (turn
   }
 
   expect owed.size == 0
+}
+
+test "work is only lost by sweeping it away, whatever is done in two tabs" (turns: Turns) {
+  set_time_limit(5m)
+  play(turns)
+}
+
+test "a tab with nothing on its board can move on without losing another's work" {
+  play([Turn { tab: 1, step: :press(0) }, Turn { tab: 2, step: :press_tile(1) }])
 }

@@ -7,13 +7,20 @@ import ./puzzle { Puzzle }
 
 // A link comes first, then unfinished work, and then the first lesson that's still to do.
 pub fn opening_round() -> Bookmark {
-  if linked_pattern() is some(linked) and linked != progress.bookmark?.pattern {
+  if linked_pattern() is some(linked) {
     is_on_doorstep = progress.doorstep.finished.get(linked.lesson)?.seed == linked.seed
-    return Bookmark { pattern: linked, is_begun: is_on_doorstep }
+    return progress.bookmark_of(linked) else Bookmark { pattern: linked, is_begun: is_on_doorstep }
   }
 
-  progress.bookmark
+  progress.bookmarks.last()
     else Bookmark { pattern: any_pattern(progress.doorstep.first_unfinished() else 1) }
+}
+
+// The work that a link or another tab has left waiting in a lesson, apart from what's on the board.
+pub fn waiting_round(lesson: Lesson, on_board: Bookmark?) -> Bookmark? {
+  progress.bookmarks.last_where(saved => {
+    saved.pattern.lesson == lesson and saved != on_board and not saved.choices.is_empty()
+  })
 }
 
 // A small grid has few good patterns, so a new seed often gives the one that's on the board.

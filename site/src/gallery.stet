@@ -27,6 +27,7 @@ view Tile(lesson: Lesson) {
   live title = wording.title(lessons.symmetry_of(lesson))
   live seed = progress.doorstep.finished.get(lesson)?.seed
   live has_flower = progress.doorstep.has_flower(lesson)
+  live has_work = game.has_work_waiting(lesson)
   live state = if @has_flower {
     ", finished with a flower"
   } else if @seed is none {
@@ -37,7 +38,7 @@ view Tile(lesson: Lesson) {
 
   <button
     class="tile plain"
-    aria-label="Lesson {lesson}: {@title}{@state}"
+    aria-label="Lesson {lesson}: {@title}{@state}{if @has_work { ", one in progress" } else { "" }}"
     aria-current={if lesson == game.pattern.lesson { "step" }}
     on.click={game.open_lesson(lesson)}
   >
@@ -49,6 +50,7 @@ view Tile(lesson: Lesson) {
     </svg>
     if @has_flower { <span class="award"><Flower/></span> }
     <small>"{lesson}. {@title}"</small>
+    if @has_work { <small class="muted">"One in progress"</small> }
   </button>
 }
 

@@ -31,13 +31,21 @@ pub live drawing_time = 1.5s + 25ms * (@lines.map(line => line.size).max() else 
 
 live bookmark = @round.bookmark()
 
+// This round as it stands on the shelf. It's the only bookmark that this tab may take down.
+var shelved = progress.bookmark_of(@round.pattern)
+
 task keep_bookmark {
   restart on @bookmark
 
-  // Only looking at a friend's link mustn't lose the learner's own work.
+  // After only a look at a friend's link, the next visit still opens the learner's own kolam.
   is_only_looking = @attempt.choices.is_empty() and dealer.linked_pattern() == @pattern
-  if is_only_looking and progress.bookmark?.pattern != @pattern { return }
-  progress.set_bookmark(@bookmark)
+  if is_only_looking and @shelved is none { return }
+  progress.replace_bookmark(@shelved, @bookmark)
+  @shelved = @bookmark
+}
+
+pub fn has_work_waiting(lesson: Lesson) -> Bool {
+  dealer.waiting_round(lesson, @shelved) is not none
 }
 
 pub fn choose(gap: Point, choice: Choice?) { @round.choose(gap, choice) }
@@ -81,22 +89,37 @@ pub fn mend() {
   review.reset()
 }
 
-// Deals a new pattern, after asking if that would sweep away unfinished work.
+// Goes back to the lesson's unfinished kolam if it has one, and otherwise deals a new pattern.
 pub action open_lesson(lesson: Lesson) {
   skip if running
 
-  if not @is_solved and not @attempt.choices.is_empty() {
-    is_sure = await dialog.confirm(
-      "Sweep this kolam away?",
-      detail: "It isn't finished, and the gaps that you've filled will be lost.",
-      accept: "Sweep it away",
-      decline: "Keep going",
-    )
-    if not is_sure { return }
-  }
+  if not await may_sweep() { return }
+  waiting = dealer.waiting_round(lesson, @shelved)
+  start(waiting else Bookmark { pattern: dealer.another_pattern(lesson, @puzzle) })
+}
 
+pub action new_pattern() {
+  skip if running
+
+  if not await may_sweep() { return }
+  start(Bookmark { pattern: dealer.another_pattern(@pattern.lesson, @puzzle) })
+}
+
+fn may_sweep() -> Bool {
+  if @is_solved or @attempt.choices.is_empty() { return true }
+  await dialog.confirm(
+    "Sweep this kolam away?",
+    detail: "It isn't finished, and the gaps that you've filled will be lost.",
+    accept: "Sweep it away",
+    decline: "Keep going",
+  )
+}
+
+fn start(from: Bookmark) {
   dealer.forget_link()
-  @round = Round(Bookmark { pattern: dealer.another_pattern(lesson, @puzzle) })
+  @round = Round(from)
+  progress.replace_bookmark(@shelved, none)
+  @shelved = from
   review.reset()
   Window.focus("symmetry")
   Window.scroll_to("top")

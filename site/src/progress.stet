@@ -1,16 +1,28 @@
-// The learner's doorstep and their unfinished round, which are saved in the browser.
+// The learner's doorstep and their unfinished rounds, which are saved in the browser.
 import storage
 import ./bookmark { Bookmark }
 import ./doorstep { Doorstep }
+import ./lessons { Pattern }
 import ./round { Round }
+import ./shelf { Shelf }
 
 live saved = storage.slot("kolam.doorstep", Doorstep())
 pub live doorstep = @saved.value
 
-live saved_bookmark = storage.slot<Bookmark?>("kolam.bookmark", none, shows_notice: false)
-pub live bookmark = @saved_bookmark.value
+// Earlier releases saved just one round, which is what the shelf starts with.
+live lone_bookmark = storage.slot<Bookmark?>("kolam.bookmark", none)
+live first_shelf = Shelf(if @lone_bookmark.value is some(bookmark) { [bookmark] } else { [] })
 
-pub fn set_bookmark(bookmark: Bookmark?) { @saved_bookmark.set(bookmark) }
+live saved_shelf = storage.slot("kolam.shelf", @first_shelf, shows_notice: false)
+pub live bookmarks = @saved_shelf.value.bookmarks
+
+pub fn replace_bookmark(before: Bookmark?, after: Bookmark?) {
+  @saved_shelf.change(it => it.replace(before, after))
+}
+
+pub fn bookmark_of(pattern: Pattern) -> Bookmark? {
+  @bookmarks.last_where(saved => saved.pattern == pattern)
+}
 
 // This takes the round itself, so that no caller can keep a wrong kolam or award a flower.
 pub fn record(round: Round) {

@@ -50,6 +50,22 @@ test "an old unfinished kolam still comes back" {
   expect tab.attribute(gap(3, -2), "data-state") == "turn"
 }
 
+test "an old unfinished kolam outlasts a link, and doesn't come back once it's swept away" {
+  tab = visit_with(
+    "kolam.bookmark",
+    `{"pattern":{"lesson":9,"seed":2027},"choices":[[{"x":1,"y":-4},"cross"]]}`,
+  )
+  tab.visit("/?lesson=1&pattern=1")
+  tab.click("New pattern")
+  tab.click("Lesson 9: Quarter turn, one in progress")
+  expect tab.is_visible("23 of 24 gaps left")
+
+  tab.click("New pattern")
+  tab.click("Sweep it away")
+  tab.reload()
+  expect tab.is_visible("24 of 24 gaps left") and tab.count(css(".tile .muted")) == 0
+}
+
 test "the twelfth kolam finishes the doorstep, and the next visit starts again from the first" {
   eleven = List.filled_by(11, i => "[{i + 1},\{\"seed\":0,\"has_flower\":false\}]").join(",")
   tab = visit_with("kolam.doorstep", "\{\"finished\":[{eleven}]\}")

@@ -1,0 +1,30 @@
+// The rounds that are unfinished. Every tab saves to the same shelf, and none may save over
+// another's work.
+import json { Json }
+import ./bookmark { Bookmark }
+
+// The round that was played last is at the end.
+pub type Shelf { pub readonly bookmarks: List<Bookmark> }
+
+pub Shelf is Json
+
+pub fn Shelf.new(bookmarks: [Bookmark] = []) -> Shelf { Shelf { bookmarks } }
+
+// Takes down the bookmark that a tab last saved, and puts up its new one. If two tabs have gone on
+// from the same bookmark, the second finds it gone, and both of their versions are kept.
+pub fn Shelf.replace(edit self, before: Bookmark?, after: Bookmark?) {
+  claim if after is not none { @bookmarks.last() == after }
+
+  // No other work is lost, and nothing piles up that's out of date or has no work in it.
+  claim every saved in old @bookmarks {
+    if saved != before and not saved.choices.is_empty() { @bookmarks.has(saved) }
+  }
+
+  claim every saved in @bookmarks {
+    saved == after
+      or (old @bookmarks.has(saved) and saved != before and not saved.choices.is_empty())
+  }
+
+  @bookmarks.retain(saved => saved != before and saved != after and not saved.choices.is_empty())
+  if after is some(newest) { @bookmarks.push(newest) }
+}
