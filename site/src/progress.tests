@@ -1,6 +1,6 @@
 // The saves here are written as the first release wrote them, and the kolams are those that
 // lessons.tests records.
-import test_tabs { BrowserTab, css, open_blank_tab }
+import test_tabs { BrowserTab, css, open_blank_tab, role }
 import ./learner { crosses, fill, gap, hand_in, open_lesson, path }
 
 with test_tabs
@@ -75,4 +75,18 @@ test "the twelfth kolam finishes the doorstep, and the next visit starts again f
   expect tab.is_visible("That's every lesson finished. Each of them has more patterns to try.")
   tab.reload()
   expect tab.is_visible("Lesson 1 of 12") and tab.count(css("nav .flour")) == 12
+}
+
+test "the learner is told when what they've done can't be saved" {
+  tab = open_lesson(2)
+  control = each(gap(1, 0), "Quickly", "Skip to the end")
+  if control == "Skip to the end" {
+    _ = fill(tab, :half_turn)
+    tab.click("Draw the line")
+  }
+
+  tab.set_storage_full(true)
+  expect tab.count(role(:alert)) == 0
+  tab.click(control)
+  expect tab.has_text(css("body"), "Your changes couldn't be saved on this device.")
 }
