@@ -13,7 +13,7 @@ pub live doorstep = @saved.value
 live lone_bookmark = storage.slot<Bookmark?>("kolam.bookmark", none)
 live first_shelf = Shelf(if @lone_bookmark.value is some(bookmark) { [bookmark] } else { [] })
 
-live saved_shelf = storage.slot("kolam.shelf", @first_shelf, shows_notice: false)
+live saved_shelf = storage.slot("kolam.shelf", @first_shelf)
 pub live bookmarks = @saved_shelf.value.bookmarks
 
 pub fn replace_bookmark(before: Bookmark?, after: Bookmark?) {

@@ -12,7 +12,7 @@ pub table Pace | label: Str | time: Duration {
 
 Pace is Json
 
-live saved_pace = storage.slot("kolam.pace", Pace.slowly, shows_notice: false)
+live saved_pace = storage.slot("kolam.pace", Pace.slowly)
 pub live pace = @saved_pace.value
 
 pub live current = game.round.sight
