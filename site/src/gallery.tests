@@ -70,6 +70,30 @@ test "nothing that leaves the portion as it was costs the flower" {
   expect tab.count(css(".praise")) == 1
 }
 
+test "a kolam that can be copied from its tile is never dealt" {
+  tab = open_lesson(2)
+  on_doorstep = path(tab, ".shown")
+  solve_half_turn(tab)
+  for _ in 0..40 {
+    tab.click("New pattern")
+    expect path(tab, ".shown") != on_doorstep
+  }
+}
+
+// A small grid has few kolams, so many seeds give each of them.
+test "a kolam that can be copied from its tile earns no flower, whichever link names it" {
+  tab = open_lesson(2)
+  tab.right_click(gap(1, 2))
+  tab.click("Look again")
+  solve_half_turn(tab)
+
+  tab.visit("/?lesson=2&pattern=11")
+  on_tile = tab.attribute(css("nav .flour"), "d")
+  solve_half_turn(tab)
+  expect path(tab, ".color") == on_tile
+  expect tab.count(css(".flower")) == 0
+}
+
 test "the next lesson starts afresh" {
   tab = open_tab("/")
   _ = fill(tab, :mirror)
