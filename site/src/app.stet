@@ -10,6 +10,7 @@ import ./game
 import ./help { Help }
 import ./keys
 import ./outcome { Drawing, Outcome }
+import ./progress
 import ./round { Round }
 
 // Starting the same pattern over would hide a second look, so every round comes from the dealer.
@@ -17,6 +18,13 @@ claim before Round.new(from) {
   dealer.opening_round returned from
     or dealer.waiting_round returned some(from)
     or dealer.another_pattern returned from.pattern
+}
+
+// A round can't start with the chance of a flower if its answer is there to be copied.
+claim before Round.new(from) {
+  from.is_begun
+    or not from.choices.is_empty()
+    or progress.is_on_doorstep(from.pattern) returned false
 }
 
 view Page() {

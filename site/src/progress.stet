@@ -24,6 +24,12 @@ pub fn bookmark_of(pattern: Pattern) -> Bookmark? {
   @bookmarks.last_where(saved => saved.pattern == pattern)
 }
 
+// Whether the pattern's answer is drawn on its lesson's tile. Many seeds can give the same kolam.
+pub fn is_on_doorstep(pattern: Pattern) -> Bool {
+  kept = @doorstep.finished.get(pattern.lesson) else return false
+  Pattern { ..pattern, seed: kept.seed }.puzzle() == pattern.puzzle()
+}
+
 // This takes the round itself, so that no caller can keep a wrong kolam or award a flower.
 pub fn record(round: Round) {
   kolam = round.finished() else return
