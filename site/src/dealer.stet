@@ -7,13 +7,14 @@ import ./puzzle { Puzzle }
 
 // A link comes first, then unfinished work, and then the first lesson that's still to do.
 pub fn opening_round() -> Bookmark {
-  if linked_pattern() is some(linked) {
-    is_on_doorstep = progress.doorstep.finished.get(linked.lesson)?.seed == linked.seed
-    return progress.bookmark_of(linked) else Bookmark { pattern: linked, is_begun: is_on_doorstep }
+  found = if linked_pattern() is some(linked) {
+    progress.bookmark_of(linked) else Bookmark { pattern: linked }
+  } else {
+    progress.bookmarks.last()
+      else Bookmark { pattern: any_pattern(progress.doorstep.first_unfinished() else 1) }
   }
 
-  progress.bookmarks.last()
-    else Bookmark { pattern: any_pattern(progress.doorstep.first_unfinished() else 1) }
+  Bookmark { ..found, is_begun: found.is_begun or progress.is_on_doorstep(found.pattern) }
 }
 
 // The work that a link or another tab has left waiting in a lesson, apart from what's on the board.
@@ -40,4 +41,9 @@ pub fn forget_link() {
   if linked_pattern() is not none { router.replace("?") }
 }
 
-fn any_pattern(lesson: Lesson) -> Pattern { Pattern { lesson, seed: Random.below(lessons.seeds) } }
+fn any_pattern(lesson: Lesson) -> Pattern {
+  loop {
+    candidate = Pattern { lesson, seed: Random.below(lessons.seeds) }
+    if not progress.is_on_doorstep(candidate) { return candidate }
+  }
+}

@@ -76,3 +76,9 @@ test fingerprint {
   11 => "f4edb0ba7c0ed28b"
   12 => "004e156a9dba1c6c"
 }
+
+// The dealer tries seeds until it finds a kolam that's neither on the board nor on the doorstep.
+test "every lesson has at least three kolams, which a few seeds find" {
+  lesson = each(1..=12)
+  expect Set.of(List.filled_by(8, seed => kolam_of(lesson, seed))).size >= 3
+}
