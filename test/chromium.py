@@ -89,6 +89,13 @@ class Tab:
         self.run(HIDE_GRAIN)
         self.call("Animation.setPlaybackRate", playbackRate=0)
 
+    def force_colors(self, scheme):
+        """Turns on a high-contrast theme, which is "light" or "dark"."""
+        self.call("Emulation.setEmulatedMedia", features=[
+            {"name": "forced-colors", "value": "active"},
+            {"name": "prefers-color-scheme", "value": scheme}])
+        self.run("")
+
     def click(self, label):
         self.run(f"""[...document.querySelectorAll('button')]
           .find(it => it.id == {label!r} || it.textContent.trim() == {label!r}).click()""")

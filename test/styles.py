@@ -173,5 +173,22 @@ class Marks(unittest.TestCase):
         self.assertNotEqual(self.style(".mirror", "strokeDasharray"), "none")
 
 
+class HighContrast(unittest.TestCase):
+    def test_the_board_looks_as_it_does_without_it(self):
+        # These are a shown crossing, the learner's own, a dot among the open gaps, and bare floor.
+        points = [(-1, 2), (1, 0), (2, -2), (-1, -2), (3, 1)]
+        tab.open_lesson(2)
+        tab.click("gap_1_0")
+        tab.seek(250)
+        usual = names_at(points)
+        self.assertEqual(usual, ["white", "white", "white", None, None])
+
+        tab.force_colors("light")
+        self.assertEqual(names_at(points), usual)
+
+        # The buttons' edges would run just where lines that cross do.
+        self.assertEqual(tab.run("return getComputedStyle(gap_1_2).borderWidth"), "0px")
+
+
 if __name__ == "__main__":
     unittest.main()
