@@ -189,6 +189,32 @@ class HighContrast(unittest.TestCase):
         # The buttons' edges would run just where lines that cross do.
         self.assertEqual(tab.run("return getComputedStyle(gap_1_2).borderWidth"), "0px")
 
+    def floors(self):
+        """The color behind each drawing on the page, from a bare place near its top right corner."""
+        places = tab.run("""
+          return [...document.querySelectorAll('svg:has(.dots, .bird, .mark)')]
+            .map(it => it.getBoundingClientRect())
+            .map(it => [it.left + 0.9 * it.width + scrollX, it.top + 0.08 * it.height + scrollY])""")
+        return [tab.pixel(int(x), int(y)) for x, y in places]
+
+    def test_every_drawing_keeps_its_red_floor(self):
+        for scheme in ["light", "dark"]:
+            tab.open_lesson(2)
+            tab.call("Emulation.setDeviceMetricsOverride",
+                     width=1280, height=1600, deviceScaleFactor=1, mobile=False)
+            tab.force_colors(scheme)
+            floors = self.floors()
+            hand_in_crossings()
+            tab.click("Skip to the end")
+            floors += self.floors()
+
+            # Both times there's the bird, the board and twelve tiles, and then three samples in all.
+            self.assertEqual(len(floors), 2 * 14 + 3)
+            not_red = [(red, green, blue) for red, green, blue in floors
+                       if not 2 * max(green, blue) < red < 160]
+            with self.subTest(scheme=scheme):
+                self.assertEqual(not_red, [])
+
 
 if __name__ == "__main__":
     unittest.main()
