@@ -55,6 +55,9 @@ h2, h3 { font-family: var(--font-heading) }
   position: relative;
   overflow: hidden;
   background: radial-gradient(circle at 50% 42%, #8f3520, #69200f 95%);
+
+  /* A high-contrast theme would take the floor away, and leave the flour its own color. */
+  forced-color-adjust: none;
 }
 
 .floor::after {

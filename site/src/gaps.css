@@ -6,6 +6,7 @@
   min-width: 0;
   min-height: 0;
   padding: 0;
+  border: none;
   border-radius: 0;
   outline: none;
   background: none;
