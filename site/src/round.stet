@@ -13,7 +13,8 @@ pub type Stage = filling | drawing | marked
 // How well the shown portion can still be seen.
 pub type Sight = clear | fading | gone
 
-// Only this file can change a Round, so no handler can break these, even one that's added later.
+// Only this file can change a Round, so no handler can break these, even one that's added later. A
+// handler could still put an old copy back, which the claims on methods wouldn't see.
 pub type Round {
   pub readonly pattern: Pattern,
   pub readonly attempt: Attempt,
