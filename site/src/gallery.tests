@@ -8,6 +8,8 @@ fn solve_half_turn(tab: BrowserTab) {
   hand_in(tab)
 }
 
+fn tally(tab: BrowserTab) -> Text { tab.texts(css(".tally"))[0].cut_text(" lessons").0 }
+
 test "a finished kolam goes on its lesson's tile, and stays there" {
   tab = open_lesson(2)
   solve_half_turn(tab)
@@ -119,6 +121,57 @@ test "unfinished work is only swept away after asking" {
   tab.click(tile(6))
   tab.click("Sweep it away")
   expect tab.is_visible("16 of 16 gaps left") and tab.attribute(tile(6), "aria-current") == "step"
+}
+
+test "a right kolam and its flower outlast a reload while its line is drawn" {
+  tab = open_lesson(2)
+  _ = fill(tab, :half_turn)
+  tab.click("Draw the line")
+  wait(500ms)
+  expect tally(tab) == "0 of 12" and tab.count(css("nav .flour, nav .flower")) == 0
+
+  tab.reload()
+  expect tally(tab) == "1 of 12" and tab.count(css("nav li:nth-child(2) .flour")) == 1
+  expect tab.name_of(tile(2)) == "Lesson 2: Half turn, finished with a flower"
+  expect not tab.is_visible("One in progress")
+}
+
+test "a tile that's pressed while a right kolam is drawn keeps it, and asks nothing" {
+  tab = open_lesson(2)
+  _ = fill(tab, :half_turn)
+  tab.click("Draw the line")
+  wait(500ms)
+  tab.click(tile(3))
+  expect not tab.is_visible("Sweep this kolam away?") and tab.is_visible("Lesson 3 of 12")
+  expect tab.count(css("nav li:nth-child(2) .flour")) == 1
+  expect tab.name_of(tile(2)) == "Lesson 2: Half turn, finished with a flower"
+}
+
+test "asking for a new pattern while a wrong kolam is drawn marks it, and asks first" {
+  tab = open_lesson(2)
+  _ = fill(tab, :mirror)
+  tab.click("Draw the line")
+  wait(500ms)
+  tab.click("New pattern")
+  expect tab.is_visible("Sweep this kolam away?")
+  tab.click("Keep going")
+  expect tab.is_visible("You used a mirror in place of a turn.") and tally(tab) == "0 of 12"
+}
+
+test "a wrong kolam comes back filled in after a reload while it's drawn, with no flower to earn" {
+  tab = open_lesson(2)
+  _ = fill(tab, :mirror)
+  chosen = path(tab, ".chosen")
+  tab.click("Draw the line")
+  wait(500ms)
+  tab.reload()
+  expect tab.is_visible("Every gap is filled.") and path(tab, ".chosen") == chosen
+  expect tally(tab) == "0 of 12"
+
+  tab.click(gap(1, -2))
+  tab.click(gap(1, 2))
+  hand_in(tab)
+  expect tab.name_of(tile(2)) == "Lesson 2: Half turn, finished"
 }
 
 test "leaving while the line is being drawn doesn't mark the next pattern" {
