@@ -174,6 +174,36 @@ test "a wrong kolam comes back filled in after a reload while it's drawn, with n
   expect tab.name_of(tile(2)) == "Lesson 2: Half turn, finished"
 }
 
+type Answer = right | right_at_second_look | wrong
+type Exit = reload | close | follow_link | press_tile | new_pattern
+
+test "however and whenever the learner leaves, the doorstep has just what they handed in" {
+  set_time_limit(120s)
+  (answer, exit, delay) = (each(Answer.all), each(Exit.all), each(0s, 2s, 6s))
+  tab = open_lesson(2)
+  _ = fill(tab, if answer == :wrong { :mirror } else { :half_turn })
+  if answer == :right_at_second_look { tab.click("Look again") }
+  tab.click("Draw the line")
+  wait(delay)
+  match exit {
+    :reload => tab.reload()
+    :close => tab.close()
+    :follow_link => tab.visit("/?lesson=1&pattern=1")
+    :press_tile => tab.click(tile(1))
+    :new_pattern => tab.click("New pattern")
+  }
+
+  if answer == :wrong and exit is :press_tile | :new_pattern { tab.click("Sweep it away") }
+  state = match (answer, exit) {
+    (:right, _) => ", finished with a flower"
+    (:right_at_second_look, _) => ", finished"
+    (:wrong, :press_tile | :new_pattern) => ""
+    (:wrong, _) => ", one in progress"
+  }
+
+  expect open_lesson(1).name_of(tile(2)) == "Lesson 2: Half turn{state}"
+}
+
 test "leaving while the line is being drawn doesn't mark the next pattern" {
   tab = open_lesson(2)
   _ = fill(tab, :half_turn)

@@ -205,10 +205,10 @@ pub fn Round.mend(edit self) {
   @is_unaided = false
 }
 
-// What goes on the doorstep, once the kolam has been marked right.
+// What goes on the doorstep, from the moment that a right kolam is handed in.
 pub fn Round.finished(self) -> Finished? {
   claim (result is not none)
-    == (@stage == :marked and every gap: Point {
+    == (@stage != :filling and every gap: Point {
       if @attempt.puzzle.hides(gap) { is_right_at(@attempt, gap) }
     })
 
