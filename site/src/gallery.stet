@@ -1,12 +1,11 @@
 // The lessons, as a row of tiles. Each is bare dots until its kolam has been finished.
 import ./game
 import ./lessons { Lesson, Pattern }
-import ./progress
 import ./strokes
 import ./wording
 
 pub view Gallery() {
-  live finished = progress.doorstep.finished
+  live finished = game.shown_doorstep.finished
 
   <nav aria-label="Lessons">
     <header>
@@ -25,8 +24,8 @@ pub view Gallery() {
 view Tile(lesson: Lesson) {
   live grid = lessons.grid_of(lesson)
   live title = wording.title(lessons.symmetry_of(lesson))
-  live seed = progress.doorstep.finished.get(lesson)?.seed
-  live has_flower = progress.doorstep.has_flower(lesson)
+  live seed = game.shown_doorstep.finished.get(lesson)?.seed
+  live has_flower = game.shown_doorstep.has_flower(lesson)
   live has_work = game.has_work_waiting(lesson)
   live state = if @has_flower {
     ", finished with a flower"

@@ -10,6 +10,16 @@ fn solve_half_turn(tab: BrowserTab) {
 
 fn tally(tab: BrowserTab) -> Text { tab.texts(css(".tally"))[0].cut_text(" lessons").0 }
 
+// The tally, and the second tile's name and kolam.
+fn doorstep(tab: BrowserTab) -> (Text, Text, Text?) {
+  line = css("nav li:nth-child(2) .flour")
+  (
+    tally(tab),
+    tab.name_of(tile(2)),
+    if tab.count(line) == 1 { tab.attribute(line, "d") } else { none },
+  )
+}
+
 test "a finished kolam goes on its lesson's tile, and stays there" {
   tab = open_lesson(2)
   solve_half_turn(tab)
@@ -206,12 +216,52 @@ test "however and whenever the learner leaves, the doorstep has just what they h
 
 test "leaving while the line is being drawn doesn't mark the next pattern" {
   tab = open_lesson(2)
-  _ = fill(tab, :half_turn)
+  is_right = each(false, true)
+  _ = fill(tab, if is_right { :half_turn } else { :mirror })
   tab.click("Draw the line")
   tab.click(tile(6))
-  tab.click("Sweep it away")
+  if not is_right { tab.click("Sweep it away") }
   wait(10s)
-  expect tab.is_visible("16 of 16 gaps left") and tab.count(css("nav .flour")) == 0
+  expect tab.is_visible("16 of 16 gaps left") and tab.name_of(tile(6)) == "Lesson 6: Quarter turn"
+  expect tab.count(css("nav .flour")) == if is_right { 1 } else { 0 }
+}
+
+test "nothing gives the verdict away in the tab that's drawing, though another tab has it" {
+  (tab, other) = (open_lesson(2), open_lesson(1))
+
+  // The lesson may have an earlier kolam, which stays on its tile until the drawing ends.
+  if each(false, true) {
+    tab.right_click(gap(1, 2))
+    tab.click("Look again")
+    solve_half_turn(tab)
+    tab.visit("/?lesson=2&pattern=2")
+  }
+
+  _ = fill(tab, :half_turn)
+  before = doorstep(tab)
+  tab.click("Draw the line")
+  tab.press("d")
+  wait(1s)
+  expect doorstep(tab) == before and tab.count(css(".solved")) == 0
+  expect other.name_of(tile(2)) == "Lesson 2: Half turn, finished with a flower"
+
+  if each(false, true) { tab.click("Skip to the end") } else { wait(5s) }
+  expect doorstep(tab) == doorstep(other) and doorstep(tab) != before
+  expect tab.count(css(".solved")) == 1
+}
+
+test "a kolam is only recorded once, so it never takes back its tile from a newer one" {
+  (older, newer) = (open_lesson(2), open_lesson(2, pattern: 2))
+  _ = fill(older, :half_turn)
+  _ = fill(newer, :half_turn)
+  older.click("Draw the line")
+  newer.click("Draw the line")
+  wait(100ms)
+  older.press("d")
+  wait(6s)
+  older.press("d")
+  expect path(older, ".color") != path(newer, ".color")
+  expect older.attribute(css("nav .flour"), "d") == path(newer, ".color")
 }
 
 test "two tabs add to the same doorstep" {

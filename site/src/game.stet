@@ -2,6 +2,7 @@
 import widgets/dialog
 import ./bookmark { Bookmark }
 import ./dealer
+import ./doorstep { Doorstep }
 import ./grid { Point }
 import ./kolam { Choice }
 import ./lessons { Lesson }
@@ -24,7 +25,11 @@ pub live gaps_left = @attempt.open_gaps().size
 pub live drawn = @round.drawn()
 pub live lines = @drawn.map(kolam => loops.trace(kolam)) else []
 pub live mistakes = @round.mistakes()
-pub live is_solved = @round.finished() is not none
+pub live is_solved = @stage == :marked and @round.finished() is not none
+
+// A right kolam is saved before its line is drawn, and the doorstep mustn't give that away.
+var doorstep_before_drawing = Doorstep()
+pub live shown_doorstep = if @stage == :drawing { @doorstep_before_drawing } else { progress.doorstep }
 
 // The loops are drawn together, so the longest one sets the time.
 pub live drawing_time = 1.5s + 25ms * (@lines.map(line => line.size).max() else 0)
@@ -67,7 +72,10 @@ pub fn set_pace(pace: Pace) {
 }
 
 pub fn finish() {
+  if @stage != :filling { return }
+  @doorstep_before_drawing = progress.doorstep
   @round.hand_in()
+  progress.record(@round)
   if Window.matches_media("(prefers-reduced-motion)") { end_drawing() }
 }
 
@@ -78,11 +86,7 @@ task draw_the_line {
   end_drawing()
 }
 
-pub fn end_drawing() {
-  if @stage != :drawing { return }
-  @round.end_drawing()
-  progress.record(@round)
-}
+pub fn end_drawing() { @round.end_drawing() }
 
 pub fn mend() {
   @round.mend()
@@ -105,7 +109,9 @@ pub action new_pattern() {
   start(Bookmark { pattern: dealer.another_pattern(@pattern.lesson, @puzzle) })
 }
 
+// A kolam that's still being drawn is marked first, since only a wrong one has anything to lose.
 fn may_sweep() -> Bool {
+  end_drawing()
   if @is_solved or @attempt.choices.is_empty() { return true }
   await dialog.confirm(
     "Sweep this kolam away?",

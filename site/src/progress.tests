@@ -79,11 +79,8 @@ test "the twelfth kolam finishes the doorstep, and the next visit starts again f
 
 test "the learner is told when what they've done can't be saved" {
   tab = open_lesson(2)
-  control = each(gap(1, 0), "Quickly", "Skip to the end")
-  if control == "Skip to the end" {
-    _ = fill(tab, :half_turn)
-    tab.click("Draw the line")
-  }
+  control = each(gap(1, 0), "Quickly", "Draw the line")
+  if control == "Draw the line" { _ = fill(tab, :half_turn) }
 
   tab.set_storage_full(true)
   expect tab.count(role(:alert)) == 0

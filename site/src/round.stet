@@ -216,6 +216,6 @@ pub fn Round.finished(self) -> Finished? {
     kolam.seed == @pattern.seed and kolam.has_flower == @is_unaided
   }
 
-  if @stage != :marked or not @mistakes().is_empty() { return none }
+  if @stage == :filling or not @mistakes().is_empty() { return none }
   Finished { seed: @pattern.seed, has_flower: @is_unaided }
 }
