@@ -1,5 +1,5 @@
 import test_tabs { BrowserTab, css, wait }
-import ./learner { gap, open_lesson, path }
+import ./learner { crosses, gap, hand_in, hidden_gaps, open_lesson, path }
 
 with test_tabs
 
@@ -57,4 +57,33 @@ test "the pace can be changed during a fade, and is remembered" {
 
   tab.reload()
   expect tab.attribute("Quickly", "aria-pressed") == "true"
+}
+
+test "a fade goes on at the pace it began with, and a new pace waits for the next" {
+  notice = "The new pace starts with the next fade."
+  tab = open_lesson(7, pattern: 42)
+  (shown, gaps) = (path(tab, ".shown"), hidden_gaps(tab))
+  tab.click(gap(gaps[0].0, gaps[0].1))
+  wait(2s)
+  expect not tab.is_visible(notice)
+  tab.click("At once")
+  expect tab.attribute("At once", "aria-pressed") == "true"
+  wait(37.9s)
+  expect is_fading(tab) and tab.is_visible(notice)
+  wait(100ms)
+  expect not is_shown(tab) and not tab.is_visible(notice)
+
+  for (x, y) in gaps {
+    tab.press_in(gap(x, y), if crosses(shown, -x, -y) { "x" } else { "t" })
+  }
+
+  hand_in(tab)
+  expect tab.is_visible("Lesson 7: Half turn, finished with a flower")
+
+  tab.click("New pattern")
+  tab.click("Cross the rest")
+  wait(900ms)
+  expect is_fading(tab) and not tab.is_visible(notice)
+  wait(100ms)
+  expect not is_shown(tab)
 }
