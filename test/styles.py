@@ -1,6 +1,7 @@
 #!/usr/bin/env python3
 """Checks what only the style sheets decide, by looking at the built page in Chromium."""
 import colorsys
+import itertools
 import os
 import re
 import sys
@@ -25,6 +26,8 @@ def quarter_turn(x, y): return (x, y) if x <= 0 and y <= 0 else quarter_turn(y, 
 # A lesson of each symmetry, with its own way and the other one.
 LESSONS = [(1, mirror, half_turn), (2, half_turn, mirror),
            (5, two_mirrors, quarter_turn), (6, quarter_turn, two_mirrors)]
+
+PACES = {"Slowly": 40_000, "Quickly": 10_000, "At once": 1_000}
 
 AT_REST = 60_000
 
@@ -71,15 +74,29 @@ class Fading(unittest.TestCase):
         self.assertGreater(self.flour, 200)
         tab.click("gap_1_0")
 
+    def assert_fades_in(self, time):
+        for share in [0.5, 1]:
+            tab.seek(time * share)
+            self.assertAlmostEqual(self.strengths()[0], 1 - share, delta=0.05)
+
     def test_the_portion_fades_evenly_to_nothing_and_the_learners_lines_stay(self):
-        for pace, seconds in [("Slowly", 40), ("Quickly", 10), ("At once", 1)]:
+        for pace, time in PACES.items():
             self.begin(pace)
             for share in [0.2, 0.5, 0.8, 1]:
                 with self.subTest(pace=pace, share=share):
-                    tab.seek(1000 * seconds * share)
+                    tab.seek(time * share)
                     shown, chosen = self.strengths()
                     self.assertAlmostEqual(shown, 1 - share, delta=0.05)
                     self.assertAlmostEqual(chosen, 1, delta=0.05)
+
+    def test_a_new_pace_leaves_the_fade_as_it_was(self):
+        for pace, new_pace in itertools.permutations(PACES, 2):
+            with self.subTest(pace=pace, new_pace=new_pace):
+                self.begin(pace)
+                tab.seek(0.05 * PACES[pace])
+                tab.click(new_pace)
+                self.assertAlmostEqual(self.strengths()[0], 0.95, delta=0.05)
+                self.assert_fades_in(PACES[pace])
 
     def test_looking_again_brings_it_back_at_once(self):
         self.begin("Slowly")

@@ -29,7 +29,12 @@ pub live is_solved = @stage == :marked and @round.finished() is not none
 
 // A right kolam is saved before its line is drawn, and the doorstep mustn't give that away.
 var doorstep_before_drawing = Doorstep()
-pub live shown_doorstep = if @stage == :drawing { @doorstep_before_drawing } else { progress.doorstep }
+
+pub live shown_doorstep = if @stage == :drawing {
+  @doorstep_before_drawing
+} else {
+  progress.doorstep
+}
 
 // The loops are drawn together, so the longest one sets the time.
 pub live drawing_time = 1.5s + 25ms * (@lines.map(line => line.size).max() else 0)

@@ -6,7 +6,14 @@ import ./learner { crosses, gap, hand_in, open_lesson, path }
 with test_tabs
 
 const gaps: List<(Int, Int)> = [(1, -2), (2, -1), (1, 0), (2, 1), (1, 2)]
-const paces: List<(Text, Int)> = [("Slowly", 40), ("Quickly", 10), ("At once", 1)]
+
+data Speed { label: Text, saved: Text, seconds: Int }
+
+const paces: List<Speed> = [
+  Speed { label: "Slowly", saved: `"slowly"`, seconds: 40 },
+  Speed { label: "Quickly", saved: `"quickly"`, seconds: 10 },
+  Speed { label: "At once", saved: `"at_once"`, seconds: 1 },
+]
 
 type GapIndex = Int where 0 <= it < 5
 type PaceIndex = Int where 0 <= it < 3
@@ -17,7 +24,7 @@ type Step =
   | cross_the_rest
   | undo
   | look_again
-  | set_pace(PaceIndex)
+  | set_pace(pace: PaceIndex, is_in_another_tab: Bool)
   | pause
   | reload
   | hand_in
@@ -31,13 +38,16 @@ data Model {
 
   // How long the fade has still to run, which is none until it starts.
   seconds_left: Int? = none,
+  fade_pace: PaceIndex = 0,
   can_earn_flower: Bool = true,
 }
 
 fn Model.change_to(edit self, take states: List<Text>) {
   if states == @states { return }
   @earlier.push(replace(edit @states, states))
-  if @seconds_left is none { @seconds_left = paces[@pace].1 }
+  if @seconds_left is not none { return }
+  @seconds_left = paces[@pace].seconds
+  @fade_pace = @pace
 }
 
 fn Model.set(edit self, index: GapIndex, state: Str) {
@@ -80,6 +90,13 @@ fn read_answer(tab: BrowserTab) -> List<Text> {
   gaps.map(((x, y)) => if crosses(shown, -x, -y) { "cross" } else { "turn" })
 }
 
+fn expect_paces(tab: BrowserTab, model: Model) {
+  expect tab.texts(css(".fading [aria-pressed=true]")) == [paces[model.pace].label]
+  is_fading = (model.seconds_left else 0) > 0
+  expect tab.is_visible("The new pace starts with the next fade.")
+    == (is_fading and model.fade_pace != model.pace)
+}
+
 fn play(steps: [Step]) {
   tab = open_lesson(2)
   var model = Model {}, answer = read_answer(tab), has_flower = false
@@ -105,9 +122,13 @@ fn play(steps: [Step]) {
         tab.press("l")
         model.look()
       }
-      :set_pace(pace) => {
-        tab.click(paces[pace].0)
-        if pace != model.pace and (model.seconds_left else 0) > 0 { model.look() }
+      :set_pace(pace, is_in_another_tab) => {
+        if is_in_another_tab {
+          tab.store(:local, "kolam.pace", paces[pace].saved)
+        } else {
+          tab.click(paces[pace].label)
+        }
+
         model.pace = pace
       }
       :pause => {
@@ -132,6 +153,7 @@ fn play(steps: [Step]) {
     expect tab.is_enabled("Undo") == not model.earlier.is_empty()
     expect (tab.count(css(".board .shown")) == 0) == (model.seconds_left == 0)
     expect (tab.count(css(".board .shown:not(.fading)")) == 1) == (model.seconds_left is none)
+    expect_paces(tab, model)
     expect tab.count(css(".board .copy, .board .mark, .board .line")) == 0
     expect (tab.count(css("nav .flower")) == 1) == has_flower
   }
