@@ -44,7 +44,7 @@ view Unfinished() {
     <path
       class="flour shown"
       class.fading={sight.current == :fading}
-      style.transition-duration="{if sight.current == :fading { sight.pace.time.ms() } else { 250 }}ms"
+      style.transition-duration="{if sight.current == :fading { sight.fade_pace.time.ms() } else { 250 }}ms"
       d={strokes.portion(@target, game.puzzle.symmetry.portion)}
     />
   }

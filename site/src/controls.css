@@ -17,6 +17,7 @@
 }
 
 .fading p { min-height: 2lh }
+.next-pace:empty { position: absolute }
 .fading .segmented, .fading button { flex: 1 }
 
 @media (width < 52rem) {

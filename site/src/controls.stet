@@ -78,11 +78,14 @@ view Fading() {
       "It fades"
       <div class="segmented" role="group" aria-label="It fades">
         for pace in Pace.all {
-          <button aria-pressed={pace == sight.pace} on.click={game.set_pace(pace)}>
+          <button aria-pressed={pace == sight.pace} on.click={sight.set_pace(pace)}>
             {pace.label}
           </button>
         }
       </div>
+    </div>
+    <div class="muted next-pace" aria-live="polite">
+      if sight.has_pace_waiting { "The new pace starts with the next fade." }
     </div>
   </div>
 }

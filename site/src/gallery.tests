@@ -52,15 +52,18 @@ test "a second look forgoes the flower, but only for that pattern" {
   expect tab.count(css(".flower")) == 2
 }
 
-test "a change of pace that brings the portion back forgoes the flower" {
-  tab = open_lesson(2)
+test "a change of pace in either tab is saved at once, and is no second look" {
+  (tab, other) = (open_lesson(2), open_lesson(1))
   tab.right_click(gap(1, 2))
   wait(30s)
-  tab.click(each("Quickly", "At once"))
-  expect tab.count(css(".board .shown:not(.fading)")) == 1
+  pace = each("Quickly", "At once")
+  if each(false, true) { tab.click(pace) } else { other.click(pace) }
+  wait(2s)
+  for either in [tab, other] { expect either.attribute(pace, "aria-pressed") == "true" }
+  expect tab.count(css(".board .shown.fading")) == 1
   solve_half_turn(tab)
-  expect tab.name_of(tile(2)) == "Lesson 2: Half turn, finished"
-  expect tab.count(css(".flower")) == 0
+  expect tab.name_of(tile(2)) == "Lesson 2: Half turn, finished with a flower"
+  expect tab.count(css(".flower")) == 2
 }
 
 test "nothing that leaves the portion as it was costs the flower" {

@@ -10,7 +10,6 @@ import ./loops
 import ./progress
 import ./review
 import ./round { Round }
-import ./sight { Pace }
 
 pub var round = Round(dealer.opening_round())
 
@@ -69,12 +68,6 @@ pub fn cross_the_rest() { @round.cross_the_rest() }
 pub fn take_back() { @round.take_back() }
 pub fn look_again() { @round.look_again() }
 pub fn end_fade() { @round.end_fade() }
-
-// A fade that's under way starts over, so that it's all at one pace.
-pub fn set_pace(pace: Pace) {
-  if pace != sight.pace and sight.current == :fading { look_again() }
-  sight.set_pace(pace)
-}
 
 pub fn finish() {
   if @stage != :filling { return }

@@ -169,3 +169,7 @@ test "the page agrees with a plain model, whatever the learner does" (steps: Ste
 test "the answer that was acted out doesn't stay on the board for the next pattern" {
   play([:hand_in])
 }
+
+test "a pace that's changed in another tab waits for the next fade" {
+  play([:cross_the_rest, :set_pace(1, true), :pause, :hand_in])
+}

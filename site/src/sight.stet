@@ -17,10 +17,15 @@ pub live pace = @saved_pace.value
 
 pub live current = game.round.sight
 
+// A fade keeps the pace that it began with, whatever is chosen meanwhile in this tab or another.
+pub var fade_pace = Pace.slowly
+pub live has_pace_waiting = @current == :fading and @fade_pace != @pace
+
 task fade {
   run while @current == :fading
 
-  await sleep(@pace.time)
+  @fade_pace = @pace
+  await sleep(@fade_pace.time)
   game.end_fade()
 }
 

@@ -45,10 +45,11 @@ test "each pace takes its own time" {
   expect not is_shown(tab)
 }
 
-test "the pace can be changed during a fade, and is remembered" {
+test "a pace that's chosen during a fade is used after a second look, and is remembered" {
   tab = open_lesson(2)
   tab.click(gap(1, 0))
   tab.click("Quickly")
+  tab.click("Look again")
   tab.click(gap(1, 2))
   wait(9s)
   expect is_fading(tab)
