@@ -1,4 +1,4 @@
-import test_tabs { css, wait }
+import test_tabs { BrowserTab, css, wait }
 import ./learner { Way, crosses, fill, gap, hand_in, hidden_gaps, open_lesson, path }
 
 with test_tabs
@@ -84,4 +84,83 @@ test "the answer and the other method can each be acted out over the learner's l
 
   tab.click("Mend it")
   expect tab.count(css(".board .copy")) == 0
+}
+
+// The shown gap that a copy with this move lays on (x, y). test/styles.py checks that it does.
+fn carried_to(move: Str, x: Int, y: Int) -> (Int, Int) {
+  match move {
+    "flip_across" => (-x, y)
+    "flip_down" => (x, -y)
+    "flip_diagonal" => (-y, -x)
+    "quarter_right" => (y, -x)
+    "half_turn" => (-x, -y)
+    "quarter_left" => (-y, x)
+    else => panic("no move is called {move}")
+  }
+}
+
+// Those of the gaps in which the comparison's lines cross.
+fn compared_crossings(tab: BrowserTab, gaps: [(Int, Int)]) -> List<(Int, Int)> {
+  copies = List.filled_by(tab.count(css(".board .copy")), i => {
+    selector = ".copy:nth-of-type({i + 1})"
+    move = tab.attribute(css(".board {selector}"), "data-move") else panic("it has no move")
+    (move, path(tab, "{selector} path"))
+  })
+
+  gaps.filter(((x, y)) => copies.any(((move, drawing)) => {
+    (from_x, from_y) = carried_to(move, x, y)
+    crosses(drawing, from_x, from_y)
+  }))
+}
+
+fn speaks_of_far_quarter(tab: BrowserTab) -> Bool {
+  tab.texts(css(".outcome > .muted"))[0]
+    .ends_with(" under them. The bottom right has one mirror and one turn.")
+}
+
+test "a mix-up in the far quarter is acted out as it was made, and the answer stays as it is" {
+  (lesson, stated, other, button, verdict) = each(
+    (6, Way.quarter_turn, Way.two_mirrors, "If mirrored", "All mirrored, not turned"),
+    (5, :two_mirrors, :quarter_turn, "If turned", "All turned, not mirrored"),
+  )
+  tab = open_lesson(lesson)
+  (shown, gaps) = (path(tab, ".shown"), hidden_gaps(tab))
+  right = fill(tab, stated)
+  tab.click("Column 4, between rows 3 and 4: turn")
+  tab.click("Row 4, between columns 3 and 4: cross")
+  hand_in(tab)
+  expect tab.count(css(".board .mix-up")) == 2 and tab.count(css(".board .slip")) == 0
+  expect tab.texts(css(".parts dd")) == ["Correct", verdict, "Correct"]
+
+  tab.click(button)
+  expect compared_crossings(tab, [(3, 2), (2, 3)]) == [(3, 2)] and speaks_of_far_quarter(tab)
+  near = gaps.filter(((x, y)) => x <= 0 or y <= 0)
+  expect compared_crossings(tab, near) == near.filter(((x, y)) => {
+    (from_x, from_y) = other.source(x, y)
+    crosses(shown, from_x, from_y)
+  })
+
+  tab.click("The answer")
+  expect compared_crossings(tab, [(3, 2), (2, 3)]) == [(2, 3)] and not speaks_of_far_quarter(tab)
+  expect compared_crossings(tab, gaps) == right
+}
+
+test "someone who mirrors throughout sees their own kolam in every gap of the comparison" {
+  tab = open_lesson(9, pattern: 42)
+  gaps = hidden_gaps(tab)
+  crossed = fill(tab, :two_mirrors)
+  hand_in(tab)
+  expect tab.texts(css(".parts dd"))[1] == "Correct"
+  tab.click("If mirrored")
+  expect compared_crossings(tab, gaps) == crossed and not speaks_of_far_quarter(tab)
+}
+
+test "a slip in the far quarter leaves the comparison alone" {
+  tab = open_lesson(6)
+  _ = fill(tab, :quarter_turn)
+  tab.click(gap(2, 1))
+  hand_in(tab)
+  expect tab.texts(css(".parts dd")) == ["Correct", "1 slip", "Correct"]
+  tab.click("If mirrored")
+  expect compared_crossings(tab, [(3, 2), (2, 3)]) == [(2, 3)] and not speaks_of_far_quarter(tab)
 }
