@@ -7,7 +7,7 @@ import ./marks { Marks }
 import ./review
 import ./sight
 import ./strokes
-import ./symmetry { Method, Symmetry }
+import ./symmetry { Method }
 
 pub view Board() {
   live grid = game.puzzle.target.grid
@@ -65,10 +65,9 @@ view Finished() {
 }
 
 view Comparison(method: Method) {
-  live portion = game.puzzle.symmetry.portion
-  live shown = strokes.portion(game.puzzle.target, @portion)
+  live shown = strokes.portion(game.puzzle.target, game.puzzle.symmetry.portion)
 
-  <Copies symmetry={Symmetry { portion: @portion, method }}>
+  <Copies moves={review.compared_moves} method={method}>
     <path class="flour copied" class.answer={method == game.puzzle.symmetry.method} d={@shown}/>
   </Copies>
   <path class="flour" d={@shown}/>

@@ -1,16 +1,10 @@
-// Acts out a symmetry, by moving copies of a drawing of the shown portion onto each part.
-import ./symmetry { Symmetry }
+// Acts out a method, by moving copies of a drawing of the shown portion onto each part.
+import ./symmetry { Method, Move }
 
-pub view Copies(symmetry: Symmetry, children: view()) {
-  <g class="copies" key={symmetry}>
-    for part in symmetry.portion.parts() {
-      <g
-        class="copy"
-        data-move={part.move(symmetry.method).name}
-        data-method={symmetry.method.name}
-      >
-        children()
-      </g>
+pub view Copies(moves: [Move], method: Method, children: view()) {
+  <g class="copies" key={method}>
+    for move in moves {
+      <g class="copy" data-move={move.name} data-method={method.name}>children()</g>
     }
   </g>
 }

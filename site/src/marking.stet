@@ -2,7 +2,7 @@
 import ./grid { Point }
 import ./kolam { Kolam }
 import ./puzzle { Puzzle, complete }
-import ./symmetry { Part, Symmetry }
+import ./symmetry { Method, Move, Part, Symmetry }
 
 // A mix-up is the choice that a mirror in place of a turn would give, or a turn in place of a
 // mirror. A slip is wrong either way.
@@ -18,6 +18,10 @@ spec fn is_as_if_mixed_up(puzzle: Puzzle, drawn: Kolam, gap: Point) -> Bool {
   is_far = other.portion == :quarter and gap.x > 0 and gap.y > 0
   drawn.at(gap)
     == puzzle.target.at(if is_far { Point { x: -gap.y, y: -gap.x } } else { other.source(gap) })
+}
+
+spec fn is_mix_up(puzzle: Puzzle, drawn: Kolam, gap: Point) -> Bool {
+  puzzle.hides(gap) and drawn.at(gap) != puzzle.target.at(gap) and is_as_if_mixed_up(puzzle, drawn, gap)
 }
 
 // The gaps that were chosen wrongly, in reading order.
@@ -59,6 +63,22 @@ pub fn verdict(puzzle: Puzzle, drawn: Kolam, part: Part) -> Verdict {
 
   mix_ups = wrong.count(gap => fault_at(puzzle, drawn, gap) == :mix_up)
   :flawed(mix_ups, wrong.size - mix_ups)
+}
+
+// The moves that copy the shown portion over a learner's kolam, to compare it with a method.
+pub fn compared_moves(puzzle: Puzzle, drawn: Kolam, method: Method) -> List<Move> {
+  // Wherever the other method lays a copy on a mix-up, it shows just what the learner chose.
+  claim if method != puzzle.symmetry.method {
+    every move in result {
+      every from: Point {
+        if puzzle.symmetry.portion.shows(from) and is_mix_up(puzzle, drawn, move.apply(from)) {
+          puzzle.target.at(from) == drawn.at(move.apply(from))
+        }
+      }
+    }
+  }
+
+  Symmetry { ..puzzle.symmetry, method }.moves()
 }
 
 fn follows_other_method(puzzle: Puzzle, drawn: Kolam, gap: Point) -> Bool {

@@ -2,10 +2,15 @@
 import ./game
 import ./grid { Point }
 import ./marking
-import ./symmetry { Method }
+import ./symmetry { Method, Move }
 
 // The method that's being acted out over the learner's line, for them to compare.
 pub var acted_out: Method? = none
+
+pub live compared_moves: List<Move> = match (game.drawn, @acted_out) {
+  (some(drawn), some(method)) => marking.compared_moves(game.puzzle, drawn, method)
+  else => []
+}
 
 var picked_mistake: Point? = none
 
