@@ -23,6 +23,11 @@ def two_mirrors(x, y): return -abs(x), -abs(y)
 def quarter_turn(x, y): return (x, y) if x <= 0 and y <= 0 else quarter_turn(y, -x)
 
 
+def with_far_mix_up(way):
+    """The same way, but with the far quarter mirrored on the diagonal."""
+    return lambda x, y: (-y, -x) if x > 0 and y > 0 else way(x, y)
+
+
 # A lesson of each symmetry, with its own way and the other one.
 LESSONS = [(1, mirror, half_turn), (2, half_turn, mirror),
            (5, two_mirrors, quarter_turn), (6, quarter_turn, two_mirrors)]
@@ -109,35 +114,44 @@ class Fading(unittest.TestCase):
 class Copies(unittest.TestCase):
     # Only a line that crosses passes through the middle of its gap.
     def test_the_answer_and_the_other_method_cross_in_just_the_gaps_that_they_should(self):
-        for lesson, stated, other in LESSONS:
+        # In lessons 5 and 6, a crossing at (3, 2) is the far quarter's mix-up.
+        rounds = [(lesson, stated, other, []) for lesson, stated, other in LESSONS[:2]]
+        for lesson, stated, other in LESSONS[2:]:
+            rounds += [(lesson, stated, other, ["gap_3_2"]), (lesson, stated, with_far_mix_up(other), [])]
+
+        for lesson, stated, other, turns in rounds:
             tab.open_lesson(lesson)
             gaps = hidden_gaps()
             sources = {way: names_at([way(*gap) for gap in gaps]) for way in (stated, other)}
             self.assertNotEqual(sources[stated], sources[other])
 
+            for gap in 2 * turns:
+                tab.click(gap)
             hand_in_crossings()
             tab.click("Skip to the end")
             if_other = "If turned" if stated in (mirror, two_mirrors) else "If mirrored"
             for button, way, color in [("The answer", stated, "green"), (if_other, other, "yellow")]:
-                with self.subTest(lesson=lesson, button=button):
+                with self.subTest(lesson=lesson, turns=turns, button=button):
                     tab.click(button)
                     tab.seek(AT_REST)
                     self.assertEqual(names_at(gaps), [it and color for it in sources[way]])
 
-    def matrices(self, ms):
-        """What has been done to each of the bird's copies, as the a, b, c and d of its matrix."""
+    def matrices(self, drawing, ms):
+        """What has been done to each of a drawing's copies, as the a, b, c and d of its matrix."""
         tab.seek(ms)
-        return [[round(number, 3) for number in matrix] for matrix in tab.run("""
-          const undoFrame = document.querySelector('.example > svg').getScreenCTM().inverse()
-          return [...document.querySelectorAll('.example .copy')]
+        return [[round(number, 3) for number in matrix] for matrix in tab.run(f"""
+          const undoFrame = document.querySelector('{drawing} > svg').getScreenCTM().inverse()
+          return [...document.querySelectorAll('{drawing} .copy')]
             .map(it => undoFrame.multiply(it.getScreenCTM()))
             .map(it => [it.a, it.b, it.c, it.d])""")]
+
+    def journeys(self, drawing):
+        return list(zip(*(self.matrices(drawing, ms) for ms in [*range(0, 4500, 500), AT_REST])))
 
     def test_on_its_way_a_turn_never_flips_and_a_mirror_never_swings(self):
         for lesson, stated, _ in LESSONS:
             tab.open_lesson(lesson)
-            journeys = zip(*(self.matrices(ms) for ms in [*range(0, 4500, 500), AT_REST]))
-            for journey in journeys:
+            for journey in self.journeys(".example"):
                 with self.subTest(lesson=lesson, journey=journey):
                     self.assertEqual(journey[0], [1, 0, 0, 1])
                     self.assertTrue(any(it not in (journey[0], journey[-1]) for it in journey))
@@ -146,6 +160,22 @@ class Copies(unittest.TestCase):
                             self.assertEqual((b, c), (0, 0))
                         else:
                             self.assertAlmostEqual(a * d - b * c, 1, delta=0.01)
+
+    def test_the_far_quarters_mix_up_flips_over_the_diagonal(self):
+        for lesson, button in [(5, "If turned"), (6, "If mirrored")]:
+            tab.open_lesson(lesson)
+            hand_in_crossings()
+            tab.click("Skip to the end")
+            tab.click(button)
+            journey = self.journeys(".board")[1]
+            with self.subTest(lesson=lesson, journey=journey):
+                self.assertEqual((journey[0], journey[-1]), ([1, 0, 0, 1], [0, -1, -1, 0]))
+                self.assertTrue(any(it not in (journey[0], journey[-1]) for it in journey))
+
+                # The diagonal through (1, -1) is the hinge, so it stays where it is.
+                for a, b, c, d in journey:
+                    self.assertAlmostEqual(a - c, 1, delta=0.01)
+                    self.assertAlmostEqual(b - d, -1, delta=0.01)
 
 
 class FinishedLine(unittest.TestCase):

@@ -25,7 +25,11 @@ pub view Brief() {
 view Example(symmetry: Symmetry) {
   <svg viewBox="-50 -50 100 100" aria-hidden="true">
     <Guides symmetry={symmetry} extent={50}/>
-    <g class="copied"><Copies moves={symmetry.moves()} method={symmetry.method}><Bird portion={symmetry.portion}/></Copies></g>
+    <g class="copied">
+      <Copies moves={symmetry.moves()} method={symmetry.method}>
+        <Bird portion={symmetry.portion}/>
+      </Copies>
+    </g>
     <g class="original"><Bird portion={symmetry.portion}/></g>
   </svg>
 }

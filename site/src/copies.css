@@ -12,8 +12,12 @@
 /* Two mirrors end where a half turn does, but get there by flipping twice. */
 [data-move="half_turn"][data-method="mirroring"] { scale: -1 -1; animation-name: flip-twice }
 
+/* This is a mirror that's tilted to stand on the diagonal. */
+[data-move="flip_diagonal"] { transform: rotate(45deg) scaleX(-1) rotate(-45deg); animation-name: flip-diagonal }
+
 @keyframes leave { from { scale: 1 1; rotate: 0deg } }
 @keyframes flip-twice { from { scale: 1 1 } 50% { scale: -1 1 } }
+@keyframes flip-diagonal { from { transform: rotate(45deg) scaleX(1) rotate(-45deg) } }
 
 @media (prefers-reduced-motion) {
   .copy { animation: none }

@@ -3,7 +3,7 @@ import ./grid { Point }
 import ./kolam { Kolam }
 import ./marking { Verdict }
 import ./puzzle { Puzzle }
-import ./symmetry { Method, Part }
+import ./symmetry { Method, Move, Part }
 
 pub fn headline(puzzle: Puzzle, drawn: Kolam) -> Text {
   wrong = marking.mistakes(puzzle, drawn).size
@@ -54,9 +54,14 @@ pub fn on_part(verdict: Verdict, stated: Method) -> Text {
   }
 }
 
-pub fn on_comparison(acted_out: Method, stated: Method) -> Text {
+pub fn on_comparison(acted_out: Method, stated: Method, copied_by: [Move]) -> Text {
   color = if acted_out == stated { "green" } else { "yellow" }
   "The {color} lines are the shown part, {participle(acted_out)}. Your own lie faintly under them."
+    + if copied_by.has(:flip_diagonal) {
+      " The bottom right has one mirror and one turn."
+    } else {
+      ""
+    }
 }
 
 // The move that a part calls for, and the one that would swap it.

@@ -21,7 +21,9 @@ spec fn is_as_if_mixed_up(puzzle: Puzzle, drawn: Kolam, gap: Point) -> Bool {
 }
 
 spec fn is_mix_up(puzzle: Puzzle, drawn: Kolam, gap: Point) -> Bool {
-  puzzle.hides(gap) and drawn.at(gap) != puzzle.target.at(gap) and is_as_if_mixed_up(puzzle, drawn, gap)
+  puzzle.hides(gap)
+    and drawn.at(gap) != puzzle.target.at(gap)
+    and is_as_if_mixed_up(puzzle, drawn, gap)
 }
 
 // The gaps that were chosen wrongly, in reading order.
@@ -78,7 +80,30 @@ pub fn compared_moves(puzzle: Puzzle, drawn: Kolam, method: Method) -> List<Move
     }
   }
 
-  Symmetry { ..puzzle.symmetry, method }.moves()
+  // Each part has the method's own move, unless it's the far quarter and has a mix-up to show.
+  spec parts = puzzle.symmetry.portion.parts()
+  spec has_far_mix_up = any gap: Point { gap.x > 0 and gap.y > 0 and is_mix_up(puzzle, drawn, gap) }
+  claim result.size == parts.size and every i, part in parts {
+    result[i]
+      == if part == :bottom_right and method != puzzle.symmetry.method and has_far_mix_up {
+        Move.flip_diagonal
+      } else {
+        part.move(method)
+      }
+  }
+
+  portion = puzzle.symmetry.portion
+  is_far_flipped = method != puzzle.symmetry.method and mistakes(puzzle, drawn).any(gap => {
+    portion.part_at(gap) == :bottom_right and fault_at(puzzle, drawn, gap) == :mix_up
+  })
+
+  prove if portion == :quarter {
+    is_far_flipped == (method != puzzle.symmetry.method and has_far_mix_up)
+  }
+
+  portion.parts().map(part => {
+    if part == :bottom_right and is_far_flipped { :flip_diagonal } else { part.move(method) }
+  })
 }
 
 fn follows_other_method(puzzle: Puzzle, drawn: Kolam, gap: Point) -> Bool {

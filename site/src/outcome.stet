@@ -88,7 +88,7 @@ view Compare() {
     </button>
   </div>
   if review.acted_out is some(method) {
-    <p class="muted">{feedback.on_comparison(method, @stated)}</p>
+    <p class="muted">{feedback.on_comparison(method, @stated, review.compared_moves)}</p>
   }
 }
 

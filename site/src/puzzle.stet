@@ -8,6 +8,13 @@ pub type Puzzle { pub readonly symmetry: Symmetry, pub readonly target: Kolam }
   claim has_symmetry(@target, @symmetry)
   claim tells_apart(@target, @symmetry.portion)
 
+  // Copies of the portion overlap on its edge, and agree there however each was moved.
+  claim every point: Point {
+    if @symmetry.portion.has_on_edge(point) {
+      @target.at(point) == @target.at(@symmetry.portion.flip(point))
+    }
+  }
+
 // Each of the symmetry's moves leaves the whole kolam looking the same.
 pub spec fn has_symmetry(kolam: Kolam, symmetry: Symmetry) -> Bool {
   every move in symmetry.moves() {

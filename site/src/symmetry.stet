@@ -6,7 +6,7 @@ pub type Portion = half | quarter
 pub type Method = mirroring | turning
 pub data Symmetry { portion: Portion, method: Method }
 
-pub type Move = flip_across | flip_down | quarter_right | half_turn | quarter_left
+pub type Move = flip_across | flip_down | flip_diagonal | quarter_right | half_turn | quarter_left
 
 // A copy of the shown portion, which the learner has to fill in.
 pub table Part | by_mirroring: Move | by_turning: Move {
@@ -21,6 +21,7 @@ pub fn Move.apply(self, point: Point) -> Point {
   match self {
     :flip_across => Point { x: -x, y }
     :flip_down => Point { x, y: -y }
+    :flip_diagonal => Point { x: -y, y: -x }
     :quarter_right => Point { x: -y, y: x }
     :half_turn => Point { x: -x, y: -y }
     :quarter_left => Point { x: y, y: -x }
