@@ -110,6 +110,22 @@ class Fading(unittest.TestCase):
         tab.seek(250)
         self.assertAlmostEqual(self.strengths()[0], 1, delta=0.05)
 
+    def test_a_choice_just_after_looking_again_fades_it_from_full_strength(self):
+        self.begin("Slowly")
+        tab.seek(30_000)
+        tab.click("Look again")
+        tab.seek(100)
+        tab.click("gap_1_2")
+        self.assertAlmostEqual(self.strengths()[0], 1, delta=0.05)
+        self.assert_fades_in(40_000)
+
+        tab.click("gap_1_2")
+        hand_in_crossings()
+        tab.click("Skip to the end")
+        self.assertEqual(tab.run("return document.querySelector('.outcome h3').textContent"),
+                         "The kolam is complete.")
+        self.assertEqual(tab.run("return document.querySelectorAll('.flower').length"), 0)
+
 
 class Copies(unittest.TestCase):
     # Only a line that crosses passes through the middle of its gap.
