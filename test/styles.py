@@ -126,6 +126,23 @@ class Fading(unittest.TestCase):
                          "The kolam is complete.")
         self.assertEqual(tab.run("return document.querySelectorAll('.flower').length"), 0)
 
+    def test_every_fade_starts_at_full_strength_and_takes_its_whole_time(self):
+        def opacity_at(ms):
+            tab.seek(ms)
+            return float(tab.run("return getComputedStyle(document.querySelector('.shown')).opacity"))
+
+        ways_back = [["Look again"], ["New pattern", "Sweep it away"], ["1. Mirror", "Sweep it away"]]
+        for pace, buttons, pause in itertools.product(PACES, ways_back, [0, 100, 250]):
+            with self.subTest(pace=pace, buttons=buttons, pause=pause):
+                self.begin(pace)
+                tab.seek(0.75 * PACES[pace])
+                for button in buttons:
+                    tab.click(button)
+                tab.seek(pause)
+                tab.click("gap_1_2")
+                for share in [0, 0.5, 1]:
+                    self.assertAlmostEqual(opacity_at(share * PACES[pace]), 1 - share, delta=0.01)
+
 
 class Copies(unittest.TestCase):
     # Only a line that crosses passes through the middle of its gap.
