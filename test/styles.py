@@ -107,6 +107,8 @@ class Fading(unittest.TestCase):
         self.begin("Slowly")
         tab.seek(30_000)
         tab.click("Look again")
+        tab.seek(100)
+        self.assertAlmostEqual(self.strengths()[0], 0.65, delta=0.05)
         tab.seek(250)
         self.assertAlmostEqual(self.strengths()[0], 1, delta=0.05)
 

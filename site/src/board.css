@@ -10,6 +10,11 @@ svg { display: block; width: 100% }
 .shown { transition: opacity linear }
 .shown.fading { opacity: 0 }
 
+/* Each fade has a new element, which starts at full strength. */
+@starting-style {
+  .shown.fading { opacity: 1 }
+}
+
 [data-stage="drawing"] .finished path { animation: linear both; animation-duration: inherit }
 [data-stage="drawing"] .finished .line { stroke-dasharray: 1 2; animation-name: draw }
 

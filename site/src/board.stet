@@ -42,6 +42,7 @@ view Unfinished() {
   <path class="flour rim" d={strokes.rim(@target.grid)}/>
   if sight.current != :gone {
     <path
+      key={sight.fades_begun}
       class="flour shown"
       class.fading={sight.current == :fading}
       style.transition-duration="{if sight.current == :fading { sight.fade_pace.time.ms() } else { 250 }}ms"

@@ -21,9 +21,13 @@ pub live current = game.round.sight
 pub var fade_pace = Pace.slowly
 pub live has_pace_waiting = @current == :fading and @fade_pace != @pace
 
+// Each fade is drawn afresh, so that none takes up where the last one left off.
+pub var fades_begun = 0
+
 task fade {
   run while @current == :fading
 
+  @fades_begun += 1
   @fade_pace = @pace
   await sleep(@fade_pace.time)
   game.end_fade()
