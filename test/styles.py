@@ -130,20 +130,25 @@ class Fading(unittest.TestCase):
 
     def test_every_fade_starts_at_full_strength_and_takes_its_whole_time(self):
         def opacity_at(ms):
-            tab.seek(ms)
-            return float(tab.run("return getComputedStyle(document.querySelector('.shown')).opacity"))
+            return float(tab.run(f"""
+              const shown = document.querySelector('.shown')
+              for (const it of shown.getAnimations()) it.currentTime = {ms}
+              return getComputedStyle(shown).opacity"""))
 
         ways_back = [["Look again"], ["New pattern", "Sweep it away"], ["1. Mirror", "Sweep it away"]]
-        for pace, buttons, pause in itertools.product(PACES, ways_back, [0, 100, 250]):
-            with self.subTest(pace=pace, buttons=buttons, pause=pause):
-                self.begin(pace)
-                tab.seek(0.75 * PACES[pace])
-                for button in buttons:
-                    tab.click(button)
-                tab.seek(pause)
-                tab.click("gap_1_2")
-                for share in [0, 0.5, 1]:
-                    self.assertAlmostEqual(opacity_at(share * PACES[pace]), 1 - share, delta=0.01)
+        for pace, time in PACES.items():
+            self.begin(pace)
+
+            # Each fade is left just short of its end, for the next try to interrupt.
+            for buttons, pause in itertools.product(ways_back, [0, 100, 250]):
+                with self.subTest(pace=pace, buttons=buttons, pause=pause):
+                    tab.seek(0.75 * time)
+                    for button in buttons:
+                        tab.click(button)
+                    tab.seek(pause)
+                    tab.click("gap_1_2")
+                    for share in [0, 0.5, 0.98]:
+                        self.assertAlmostEqual(opacity_at(share * time), 1 - share, delta=0.01)
 
 
 class Copies(unittest.TestCase):
@@ -173,8 +178,8 @@ class Copies(unittest.TestCase):
 
     def matrices(self, drawing, ms):
         """What has been done to each of a drawing's copies, as the a, b, c and d of its matrix."""
-        tab.seek(ms)
         return [[round(number, 3) for number in matrix] for matrix in tab.run(f"""
+          for (const it of document.getAnimations()) it.currentTime = {ms}
           const undoFrame = document.querySelector('{drawing} > svg').getScreenCTM().inverse()
           return [...document.querySelectorAll('{drawing} .copy')]
             .map(it => undoFrame.multiply(it.getScreenCTM()))
