@@ -9,11 +9,7 @@ pub fn headline(puzzle: Puzzle, drawn: Kolam) -> Text {
   wrong = marking.mistakes(puzzle, drawn).size
   if wrong == 0 { return "The kolam is complete." }
 
-  parts = puzzle.symmetry.portion.parts()
-  if parts.any(part => marking.verdict(puzzle, drawn, part) == :swapped) {
-    return "You used {mix_up(puzzle.symmetry.method)}."
-  }
-
+  if marking.has_swapped_part(puzzle, drawn) { return "You used {mix_up(puzzle.symmetry.method)}." }
   "{wrong.with_noun("gap", "gaps")} to mend"
 }
 

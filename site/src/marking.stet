@@ -67,6 +67,11 @@ pub fn verdict(puzzle: Puzzle, drawn: Kolam, part: Part) -> Verdict {
   :flawed(mix_ups, wrong.size - mix_ups)
 }
 
+// Whether the other method was used for a whole half or quarter.
+pub fn has_swapped_part(puzzle: Puzzle, drawn: Kolam) -> Bool {
+  puzzle.symmetry.portion.parts().any(part => verdict(puzzle, drawn, part) == :swapped)
+}
+
 // The moves that copy the shown portion over a learner's kolam, to compare it with a method.
 pub fn compared_moves(puzzle: Puzzle, drawn: Kolam, method: Method) -> List<Move> {
   // Wherever the other method lays a copy on a mix-up, it shows just what the learner chose.

@@ -7,6 +7,7 @@ import ./grid { Point }
 import ./kolam { Choice, Kolam }
 import ./lessons { Pattern }
 import ./marking
+import ./record { Try }
 
 pub type Stage = filling | drawing | marked
 
@@ -218,4 +219,29 @@ pub fn Round.finished(self) -> Finished? {
 
   if @stage == :filling or not @mistakes().is_empty() { return none }
   Finished { seed: @pattern.seed, has_flower: @is_unaided }
+}
+
+// What goes in the record, from the moment that a kolam is handed in, if it's the pattern's first.
+pub fn Round.graded(self) -> Try? {
+  claim (result is none) == (@stage == :filling)
+  claim if result is some(made) and @drawn() is some(kolam) {
+    made.pattern == @pattern
+      and (made.grade == :right) == (@finished()?.has_flower == true)
+      and (made.grade == :helped) == (@finished()?.has_flower == false)
+      and (made.grade == :mixed_up) == any part in @attempt.puzzle.symmetry.portion.parts() {
+        marking.verdict(@attempt.puzzle, kolam, part) == :swapped
+      }
+  }
+
+  drawn = try @drawn()
+  Try {
+    pattern: @pattern,
+    grade: if @finished() is some(kolam) {
+      if kolam.has_flower { :right } else { :helped }
+    } else if marking.has_swapped_part(@attempt.puzzle, drawn) {
+      :mixed_up
+    } else {
+      :slipped
+    },
+  }
 }
