@@ -12,6 +12,7 @@ import ./keys
 import ./outcome { Drawing, Outcome }
 import ./progress
 import ./round { Round }
+import ./scorecard { Scorecard }
 
 // Starting the same pattern over would hide a second look, so every round comes from the dealer.
 claim before Round.new(from) {
@@ -56,6 +57,7 @@ view Page() {
         }
       </div>
     </main>
+    <Scorecard/>
     <Gallery/>
     if @is_helping { <Help on.close={@is_helping = false}/> }
     <dialog.ConfirmDialog/>

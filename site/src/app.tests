@@ -1,20 +1,20 @@
 import test_tabs { css, open_tab }
-import ./learner { crosses, gap, open_lesson, path, turns_in_row }
+import ./learner { crosses, gap, open_lesson, path, title, turns_in_row }
 
 with test_tabs
 
 test "a first visit opens on the first lesson, with its right half to fill" {
   tab = open_tab("/")
-  expect tab.is_visible("Mirror") and tab.is_visible("5 of 5 gaps left")
+  expect title(tab) == "Mirror" and tab.is_visible("5 of 5 gaps left")
   expect path(tab, ".shown") != "" and path(tab, ".chosen") == ""
   expect tab.count(css(".gap[data-state=open]")) == 5
 }
 
 test "a link opens its own pattern, and a broken one opens the first lesson" {
   tab = open_lesson(6, pattern: 77)
-  expect tab.is_visible("Quarter turn") and tab.is_visible("16 of 16 gaps left")
+  expect title(tab) == "Quarter turn" and tab.is_visible("16 of 16 gaps left")
   expect path(tab, ".shown") == path(open_lesson(6, pattern: 77), ".shown")
-  expect open_lesson(13).is_visible("Mirror")
+  expect title(open_lesson(13)) == "Mirror"
 }
 
 test "pressing a gap makes its lines cross, then turn, then cross again" {
@@ -70,14 +70,14 @@ test "pressing things at random never breaks the page" {
 }
 
 test "the bird and the guides show the symmetry that's named" {
-  (lesson, title, moves, arrows) = each(
+  (lesson, name, moves, arrows) = each(
     (1, "Mirror", "flip_across", 0),
     (2, "Half turn", "half_turn", 2),
     (5, "Two mirrors", "flip_across half_turn flip_down", 0),
     (6, "Quarter turn", "quarter_right half_turn quarter_left", 4),
   )
   tab = open_lesson(lesson)
-  expect tab.is_visible(title) and tab.count(css(".example .copy")) == moves.words().list().size
+  expect title(tab) == name and tab.count(css(".example .copy")) == moves.words().list().size
   for move in moves.words() { expect tab.count(css(".example [data-move={move}]")) == 1 }
   expect tab.count(css(".board .arrow")) == arrows
   expect tab.count(css(".board .mirror")) == if arrows == 0 { 1 } else { 0 }

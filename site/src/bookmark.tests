@@ -150,7 +150,7 @@ test "once the learner moves on from a link, a reload doesn't go back to it" {
 
 test "damaged saves don't stop the page" {
   tab = open_tab("/")
-  for key in ["kolam.bookmark", "kolam.shelf", "kolam.doorstep", "kolam.pace"] {
+  for key in ["kolam.bookmark", "kolam.shelf", "kolam.doorstep", "kolam.pace", "kolam.record"] {
     tab.store(:local, key, `{"pattern":{"lesson":99,"seed":1}}`, is_heard: false)
   }
 

@@ -8,6 +8,7 @@ import ./kolam { Choice }
 import ./lessons { Lesson }
 import ./loops
 import ./progress
+import ./record { Record }
 import ./review
 import ./round { Round }
 
@@ -26,14 +27,17 @@ pub live lines = @drawn.map(kolam => loops.trace(kolam)) else []
 pub live mistakes = @round.mistakes()
 pub live is_solved = @stage == :marked and @round.finished() is not none
 
-// A right kolam is saved before its line is drawn, and the doorstep mustn't give that away.
+// A hand-in is saved before its line is drawn, and nothing may give the verdict away meanwhile.
 var doorstep_before_drawing = Doorstep()
+var record_before_drawing = Record()
 
 pub live shown_doorstep = if @stage == :drawing {
   @doorstep_before_drawing
 } else {
   progress.doorstep
 }
+
+pub live shown_record = if @stage == :drawing { @record_before_drawing } else { progress.record }
 
 // The loops are drawn together, so the longest one sets the time.
 pub live drawing_time = 1.5s + 25ms * (@lines.map(line => line.size).max() else 0)
@@ -72,8 +76,9 @@ pub fn end_fade() { @round.end_fade() }
 pub fn finish() {
   if @stage != :filling { return }
   @doorstep_before_drawing = progress.doorstep
+  @record_before_drawing = progress.record
   @round.hand_in()
-  progress.record(@round)
+  progress.save_hand_in(@round)
   if Window.matches_media("(prefers-reduced-motion)") { end_drawing() }
 }
 

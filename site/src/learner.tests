@@ -35,6 +35,19 @@ pub fn Way.source(self, x: Int, y: Int) -> (Int, Int) {
   }
 }
 
+// What the page calls the symmetry that's on the board.
+pub fn title(tab: BrowserTab) -> Text { tab.texts(css(".brief h2"))[0] }
+
+pub fn stated_way(tab: BrowserTab) -> Way {
+  match title(tab) {
+    "Mirror" => :mirror
+    "Half turn" => :half_turn
+    "Two mirrors" => :two_mirrors
+    "Quarter turn" => :quarter_turn
+    else => panic("no symmetry is called {title(tab)}")
+  }
+}
+
 pub fn hidden_gaps(tab: BrowserTab) -> List<(Int, Int)> {
   var gaps = List<(Int, Int)>()
   for y in -6..=6 {
@@ -63,3 +76,22 @@ pub fn hand_in(tab: BrowserTab) {
   tab.click("Draw the line")
   wait(6s)
 }
+
+pub fn solve(tab: BrowserTab) {
+  _ = fill(tab, stated_way(tab))
+  hand_in(tab)
+}
+
+// A row of the record as it's read out, such as "helped, right". The rows go in Way's order.
+pub fn row(tab: BrowserTab, way: Way) -> Text {
+  cell = ".record dl > :nth-child({Int(way) + 1}) dd"
+  tries = List.filled_by(tab.count(css("{cell} li")), i => {
+    tab.name_of(css("{cell} li:nth-child({i + 1}) [role=img]"))
+  })
+
+  (tries + tab.texts(css("{cell} > span"))).join(", ")
+}
+
+pub fn rows(tab: BrowserTab) -> List<Text> { Way.all.map(way => row(tab, way)) }
+
+pub const untried: Text = "Not tried yet"

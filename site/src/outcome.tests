@@ -1,23 +1,12 @@
 import test_tabs { BrowserTab, css, wait }
-import ./learner { Way, crosses, fill, gap, hand_in, hidden_gaps, open_lesson, path }
+import ./learner { Way, crosses, fill, gap, hand_in, hidden_gaps, open_lesson, path, solve }
 
 with test_tabs
-
-fn way_named(title: Str) -> Way {
-  match title {
-    "Mirror" => :mirror
-    "Half turn" => :half_turn
-    "Two mirrors" => :two_mirrors
-    "Quarter turn" => :quarter_turn
-    else => panic("no symmetry is called {title}")
-  }
-}
 
 test "every lesson is solved by doing what its title says to the portion that's drawn" {
   set_time_limit(120s)
   tab = open_lesson(each(1..=12))
-  _ = fill(tab, way_named(tab.texts(css(".practice h2"))[0]))
-  hand_in(tab)
+  solve(tab)
   expect tab.is_visible("The kolam is complete.")
 }
 

@@ -1,13 +1,21 @@
-// The learner's doorstep and their unfinished rounds, which are saved in the browser.
+// The learner's doorstep, their record and their unfinished rounds, which are saved in the browser.
 import storage
 import ./bookmark { Bookmark }
 import ./doorstep { Doorstep }
 import ./lessons { Pattern }
+import ./record { Record }
 import ./round { Round }
 import ./shelf { Shelf }
 
 live saved = storage.slot("kolam.doorstep", Doorstep())
 pub live doorstep = @saved.value
+
+// Earlier releases kept no record, but the kolams on their doorsteps have had their first hand-ins.
+live first_record =
+  Record(earlier: @doorstep.finished.map((lesson, kolam) => Pattern { lesson, seed: kolam.seed }))
+
+live saved_record = storage.slot("kolam.record", @first_record)
+pub live record = @saved_record.value
 
 // Earlier releases saved just one round, which is what the shelf starts with.
 live lone_bookmark = storage.slot<Bookmark?>("kolam.bookmark", none)
@@ -30,8 +38,11 @@ pub fn is_on_doorstep(pattern: Pattern) -> Bool {
   Pattern { ..pattern, seed: kept.seed }.puzzle() == pattern.puzzle()
 }
 
-// This takes the round itself, so that no caller can keep a wrong kolam or award a flower.
-pub fn record(round: Round) {
+// This takes the round itself, so that no caller can keep a wrong kolam or award a flower. The
+// try goes first, or a first record would take this kolam for an old one.
+pub fn save_hand_in(round: Round) {
+  handed_in = round.graded() else return
+  @saved_record.change(it => it.add(handed_in))
   kolam = round.finished() else return
   @saved.change(it => it.add(round.pattern.lesson, kolam))
 }

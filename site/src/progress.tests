@@ -1,7 +1,9 @@
 // The saves here are written as the first release wrote them, and the kolams are those that
 // lessons.tests records.
-import test_tabs { BrowserTab, css, open_blank_tab, role }
-import ./learner { crosses, fill, gap, hand_in, open_lesson, path }
+import test_tabs { BrowserTab, css, open_blank_tab, open_tab, role }
+import ./learner {
+  crosses, fill, gap, hand_in, open_lesson, path, row, rows, solve, tile, title, untried,
+}
 
 with test_tabs
 
@@ -23,7 +25,7 @@ fn top_rows(drawing: Str) -> Text {
 test "an old link still opens its kolam" {
   tab = open_lesson(9, pattern: 2027)
   expect top_rows(path(tab, ".shown")) == "x -- --- xx--"
-  expect tab.is_visible("Quarter turn") and tab.is_visible("24 of 24 gaps left")
+  expect title(tab) == "Quarter turn" and tab.is_visible("24 of 24 gaps left")
 }
 
 test "an old doorstep still shows its kolams and its flowers" {
@@ -86,4 +88,48 @@ test "the learner is told when what they've done can't be saved" {
   expect tab.count(role(:alert)) == 0
   tab.click(control)
   expect tab.has_text(css("body"), "Your changes couldn't be saved on this device.")
+}
+
+// This is what the last release without a record saved, after a flower and then one choice.
+fn tabs_with_save_from_before_the_record() -> (BrowserTab, BrowserTab) {
+  tab = open_blank_tab()
+  for (key, saved) in [
+    ("kolam.doorstep", `{"finished":[[2,{"seed":1,"has_flower":true}]]}`),
+    (
+      "kolam.shelf",
+      `{"bookmarks":[{"pattern":{"lesson":7,"seed":42},"choices":[[{"x":1,"y":0},"cross"]],"is_begun":true}]}`,
+    ),
+  ] {
+    tab.store(:local, key, saved, is_heard: false)
+  }
+
+  tab.visit("/")
+  (tab, open_tab("/"))
+}
+
+test "an old save keeps its flower and its choice, and two tabs make one try of its kolam" {
+  (first, second) = tabs_with_save_from_before_the_record()
+  for tab in [first, second] {
+    expect tab.name_of(tile(2)) == "Lesson 2: Half turn, finished with a flower"
+    expect tab.is_visible("Lesson 7 of 12") and tab.attribute(gap(1, 0), "data-state") == "cross"
+    expect rows(tab) == List.filled(4, untried)
+  }
+
+  _ = fill(first, :mirror)
+  hand_in(first)
+  solve(second)
+  for tab in [first, second] {
+    expect rows(tab) == [untried, "mixed up", untried, untried]
+    expect tab.name_of(tile(7)).starts_with("Lesson 7: Half turn, finished")
+    expect tab.count(css("nav li:nth-child(7) .flower")) == 0
+  }
+}
+
+test "a kolam from an old doorstep is no try, even after another has taken its tile" {
+  (tab, _) = tabs_with_save_from_before_the_record()
+  for (pattern, tries) in [(1, untried), (2, "right"), (1, "right")] {
+    tab.visit("/?lesson=2&pattern={pattern}")
+    solve(tab)
+    expect row(tab, :half_turn) == tries
+  }
 }

@@ -1,5 +1,6 @@
 // What the page calls things.
 import ./grid { Grid, Point }
+import ./record { Grade }
 import ./symmetry { Method, Portion, Symmetry }
 
 pub fn title(symmetry: Symmetry) -> Str { describe(symmetry.portion, symmetry.method).0 }
@@ -10,6 +11,13 @@ table describe(portion: Portion, method: Method) -> (Str, Str) {
   :half    | :turning   => ("Half turn", "Swing the left half round the middle, until it's upside down on the right.")
   :quarter | :mirroring => ("Two mirrors", "Flip the top left quarter to the right. Then flip the whole top half down.")
   :quarter | :turning   => ("Quarter turn", "Swing the top left quarter round the middle, one corner at a time.")
+}
+
+pub table grade_name(grade: Grade) -> Str {
+  :right    => "right"
+  :helped   => "helped"
+  :mixed_up => "mixed up"
+  :slipped  => "slipped"
 }
 
 // Rows and columns of dots are counted from the top left, starting at one.

@@ -1,0 +1,121 @@
+import test_tabs { BrowserTab, css, open_tab, wait }
+import ./learner { fill, gap, hand_in, open_lesson, row, rows, solve, tile, untried }
+
+with test_tabs
+
+fn hand_in_mirrored(tab: BrowserTab) {
+  _ = fill(tab, :mirror)
+  hand_in(tab)
+}
+
+test "the record starts with four empty rows, and a key with a shape for each kind of try" {
+  tab = open_tab("/")
+  expect tab.texts(css("h2")) == ["Mirror", "Your record", "Your doorstep"]
+  expect tab.texts(css(".record dt")) == ["Mirror", "Half turn", "Two mirrors", "Quarter turn"]
+  expect rows(tab) == List.filled(4, untried)
+  expect tab.texts(css(".key li")) == ["right", "helped", "mixed up", "slipped"]
+  for grade in ["right", "helped", "mixed_up", "slipped"] {
+    expect tab.count(css(".key [data-grade={grade}] svg")) == 1
+  }
+}
+
+test "a kolam with a gap still open is no try" {
+  tab = open_lesson(2)
+  tab.click(gap(1, 0))
+  tab.press("d")
+  expect row(tab, :half_turn) == untried
+}
+
+test "a turn in place of a mirror is mixed up too, and each try goes in its own symmetry's row" {
+  tab = open_lesson(5)
+  _ = fill(tab, :quarter_turn)
+  hand_in(tab)
+  expect tab.is_visible("You used a turn in place of a mirror.")
+  tab.visit("/?lesson=3&pattern=1")
+  solve(tab)
+  expect rows(tab) == ["right", untried, "mixed up", untried]
+}
+
+test "a try is saved as it's handed in, and nothing that's done afterwards changes it" {
+  (tab, other) = (open_lesson(2), open_lesson(1))
+  _ = fill(tab, :mirror)
+  tab.click("Draw the line")
+  wait(500ms)
+  expect row(tab, :half_turn) == untried and row(other, :half_turn) == "mixed up"
+  tab.reload()
+  expect row(tab, :half_turn) == "mixed up"
+
+  hand_in(tab)
+  tab.click("Mend it")
+  solve(tab)
+  expect tab.is_visible("The kolam is complete.") and row(tab, :half_turn) == "mixed up"
+
+  tab.visit("/?lesson=2&pattern=1")
+  solve(tab)
+  expect rows(tab) == [untried, "mixed up", untried, untried]
+}
+
+test "while a line is drawn, the record holds still, whatever another tab hands in" {
+  (tab, other) = (open_lesson(1), open_lesson(2))
+  for pattern in 2..=3 {
+    solve(tab)
+    tab.visit("/?lesson=1&pattern={pattern}")
+  }
+
+  _ = fill(tab, :mirror)
+  _ = fill(other, :mirror)
+  tab.click("Draw the line")
+  other.click("Draw the line")
+  wait(1s)
+  expect rows(tab) == ["right, right", untried, untried, untried]
+  if each(false, true) { tab.click("Skip to the end") } else { wait(5s) }
+  expect rows(tab) == ["right, right, right, Steady", "mixed up", untried, untried]
+}
+
+test "a row shows five tries, and one that has left it doesn't count again" {
+  set_time_limit(120s)
+  tab = open_tab("/")
+  for pattern in 1..=5 {
+    tab.visit("/?lesson=12&pattern={pattern}")
+    if pattern <= 2 { hand_in_mirrored(tab) } else { solve(tab) }
+  }
+
+  expect row(tab, :half_turn) == "mixed up, mixed up, right, right, right, Steady"
+  tab.visit("/?lesson=12&pattern=6")
+  _ = fill(tab, :half_turn)
+  tab.click("Look again")
+  hand_in(tab)
+  expect row(tab, :half_turn) == "mixed up, right, right, right, helped"
+
+  tab.visit("/?lesson=12&pattern=1")
+  hand_in(tab)
+  tab.click("Mend it")
+  solve(tab)
+  expect tab.is_visible("The kolam is complete.")
+  expect row(tab, :half_turn) == "mixed up, right, right, right, helped"
+}
+
+test "a yellow ring is only a slip, unless the page says that a mirror was used" {
+  tab = open_lesson(6)
+  _ = fill(tab, :quarter_turn)
+  tab.click("Column 4, between rows 3 and 4: turn")
+  hand_in(tab)
+  expect tab.count(css(".board .mix-up")) == 1 and tab.is_visible("1 gap to mend")
+  expect row(tab, :quarter_turn) == "slipped"
+}
+
+test "the learner is told when a try can't be saved, and mending still doesn't replace it" {
+  tab = open_lesson(2)
+  _ = fill(tab, :mirror)
+  tab.set_storage_full(true)
+  tab.click("Draw the line")
+  expect tab.has_text(css("body"), "Your changes couldn't be saved on this device.")
+  wait(6s)
+  expect row(tab, :half_turn) == "mixed up"
+
+  tab.set_storage_full(false)
+  tab.click("Mend it")
+  solve(tab)
+  tab.reload()
+  expect row(tab, :half_turn) == "mixed up"
+}
