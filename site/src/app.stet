@@ -28,6 +28,11 @@ claim before Round.new(from) {
     or progress.is_on_doorstep(from.pattern) returned false
 }
 
+// A new pattern is never one that's been tried.
+claim before Round.new(from) {
+  if dealer.another_pattern returned from.pattern { progress.has_tried(from.pattern) returned false }
+}
+
 view Page() {
   var is_helping = false
 

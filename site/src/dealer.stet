@@ -44,6 +44,8 @@ pub fn forget_link() {
 fn any_pattern(lesson: Lesson) -> Pattern {
   loop {
     candidate = Pattern { lesson, seed: Random.below(lessons.seeds) }
-    if not progress.is_on_doorstep(candidate) { return candidate }
+    if not progress.has_tried(candidate) and not progress.is_on_doorstep(candidate) {
+      return candidate
+    }
   }
 }

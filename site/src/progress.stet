@@ -38,6 +38,8 @@ pub fn is_on_doorstep(pattern: Pattern) -> Bool {
   Pattern { ..pattern, seed: kept.seed }.puzzle() == pattern.puzzle()
 }
 
+pub fn has_tried(pattern: Pattern) -> Bool { @record.has_tried(pattern) }
+
 // This takes the round itself, so that no caller can keep a wrong kolam or award a flower. The
 // try goes first, or a first record would take this kolam for an old one.
 pub fn save_hand_in(round: Round) {
