@@ -36,6 +36,11 @@ pub fn symmetry_of(lesson: Lesson) -> Symmetry {
   Symmetry { portion, method }
 }
 
+// A symmetry's lessons, in order.
+pub fn with_symmetry(symmetry: Symmetry) -> List<Lesson> {
+  List.filled_by(count, i => Lesson(i + 1)).filter(lesson => symmetry_of(lesson) == symmetry)
+}
+
 pub fn Pattern.puzzle(self) -> Puzzle {
   claim result.symmetry == symmetry_of(@lesson) and result.target.grid == grid_of(@lesson)
 
