@@ -11,6 +11,7 @@ pub data Bookmark {
 
   // The choices can't show this by themselves, since they may all have been taken back.
   is_begun: Bool = false,
+  is_practice: Bool = false,
 }
 
 pub Bookmark is Json

@@ -1,5 +1,5 @@
 import test_tabs { BrowserTab, css, open_tab, wait }
-import ./learner { Way, crosses, fill, gap, hand_in, open_lesson, path, tile }
+import ./learner { Way, caption, crosses, fill, gap, hand_in, open_lesson, path, tile }
 
 with test_tabs
 
@@ -182,7 +182,7 @@ data Work { title: Text, shown: Text, chosen: Text }
 fn work_on(tab: BrowserTab) -> Work? {
   if tab.count(css(".gap[data-state=cross], .gap[data-state=turn]")) == 0 { return none }
   Work {
-    title: tab.texts(css(".brief small"))[0],
+    title: caption(tab),
     shown: path(tab, ".shown"),
     chosen: path(tab, ".chosen"),
   }

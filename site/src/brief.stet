@@ -15,7 +15,13 @@ pub view Brief() {
       <Example symmetry={@symmetry} key={(game.pattern, @replays)}/>
     </button>
     <div>
-      <small class="muted">"Lesson {game.pattern.lesson} of {lessons.count}"</small>
+      <small class="muted">
+        if game.is_practice {
+          "Practice, from lesson {game.pattern.lesson}"
+        } else {
+          "Lesson {game.pattern.lesson} of {lessons.count}"
+        }
+      </small>
       <h2 id="symmetry" tabindex="-1">{wording.title(@symmetry)}</h2>
       <p>{wording.instruction(@symmetry)}</p>
     </div>

@@ -1,5 +1,5 @@
 import test_tabs { BrowserTab, css, open_tab, wait }
-import ./learner { fill, gap, hand_in, open_lesson, path, tile }
+import ./learner { fill, gap, hand_in, open_lesson, path, row, tile }
 
 with test_tabs
 
@@ -188,9 +188,9 @@ test "a wrong kolam comes back filled in after a reload while it's drawn, with n
 }
 
 type Answer = right | right_at_second_look | wrong
-type Exit = reload | close | follow_link | press_tile | new_pattern
+type Exit = reload | close | follow_link | press_tile | new_pattern | practice
 
-test "however and whenever the learner leaves, the doorstep has just what they handed in" {
+test "however and whenever the learner leaves, the doorstep and record have what they handed in" {
   set_time_limit(120s)
   (answer, exit, delay) = (each(Answer.all), each(Exit.all), each(0s, 2s, 6s))
   tab = open_lesson(2)
@@ -204,17 +204,23 @@ test "however and whenever the learner leaves, the doorstep has just what they h
     :follow_link => tab.visit("/?lesson=1&pattern=1")
     :press_tile => tab.click(tile(1))
     :new_pattern => tab.click("New pattern")
+    :practice => tab.click("Practice")
   }
 
-  if answer == :wrong and exit is :press_tile | :new_pattern { tab.click("Sweep it away") }
+  if answer == :wrong and exit is :press_tile | :new_pattern | :practice {
+    tab.click("Sweep it away")
+  }
+
   state = match (answer, exit) {
     (:right, _) => ", finished with a flower"
     (:right_at_second_look, _) => ", finished"
-    (:wrong, :press_tile | :new_pattern) => ""
+    (:wrong, :press_tile | :new_pattern | :practice) => ""
     (:wrong, _) => ", one in progress"
   }
 
-  expect open_lesson(1).name_of(tile(2)) == "Lesson 2: Half turn{state}"
+  later = open_lesson(1)
+  expect later.name_of(tile(2)) == "Lesson 2: Half turn{state}"
+  expect row(later, :half_turn) == ["right", "helped", "mixed up"][Int(answer)]
 }
 
 test "leaving while the line is being drawn doesn't mark the next pattern" {
@@ -281,7 +287,7 @@ test "on a phone, opening a lesson brings its board into view" {
   tab = open_lesson(2)
   tab.resize(360, 640)
   solve_half_turn(tab)
-  tab.click(each(tile(12), "Go on to lesson 3"))
+  tab.click(each(tile(12), "Go on to lesson 3", "Practice"))
   wait(1s)
   board = tab.bounding_box(css(".board"))
   expect board.y > 0.0 and board.y + board.height < 640.0

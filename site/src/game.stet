@@ -7,14 +7,17 @@ import ./grid { Point }
 import ./kolam { Choice }
 import ./lessons { Lesson }
 import ./loops
+import ./practice
 import ./progress
 import ./record { Record }
 import ./review
 import ./round { Round }
+import ./symmetry { Symmetry }
 
 pub var round = Round(dealer.opening_round())
 
 pub live pattern = @round.pattern
+pub live is_practice = @round.is_practice
 pub live attempt = @round.attempt
 pub live stage = @round.stage
 pub live is_unaided = @round.is_unaided
@@ -109,7 +112,16 @@ pub action new_pattern() {
   skip if running
 
   if not await may_sweep() { return }
-  start(Bookmark { pattern: dealer.another_pattern(@pattern.lesson, @puzzle) })
+  start(Bookmark { pattern: dealer.another_pattern(@pattern.lesson, @puzzle), is_practice: @is_practice })
+}
+
+// This always deals a new pattern, so any work that's waiting in the lesson stays on its tile.
+pub action start_practice(except: Symmetry? = none) {
+  skip if running
+
+  if not await may_sweep() { return }
+  lesson = practice.next_lesson(progress.record, except)
+  start(Bookmark { pattern: dealer.another_pattern(lesson, @puzzle), is_practice: true })
 }
 
 // A kolam that's still being drawn is marked first, since only a wrong one has anything to lose.

@@ -38,6 +38,9 @@ pub fn Way.source(self, x: Int, y: Int) -> (Int, Int) {
 // What the page calls the symmetry that's on the board.
 pub fn title(tab: BrowserTab) -> Text { tab.texts(css(".brief h2"))[0] }
 
+// The line above that, such as "Lesson 4 of 12".
+pub fn caption(tab: BrowserTab) -> Text { tab.texts(css(".brief small"))[0] }
+
 pub fn stated_way(tab: BrowserTab) -> Way {
   match title(tab) {
     "Mirror" => :mirror
@@ -68,7 +71,8 @@ pub fn fill(tab: BrowserTab, way: Way) -> List<(Int, Int)> {
     if crosses(shown, from_x, from_y) { crossed.push((x, y)) } else { tab.right_click(gap(x, y)) }
   }
 
-  if not crossed.is_empty() { tab.click("Cross the rest") }
+  // After mending, the crossings may all be there already.
+  if not tab.is_visible("Every gap is filled.") { tab.click("Cross the rest") }
   crossed
 }
 

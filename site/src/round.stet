@@ -18,6 +18,7 @@ pub type Sight = clear | fading | gone
 // handler could still put an old copy back, which the claims on methods wouldn't see.
 pub type Round {
   pub readonly pattern: Pattern,
+  pub readonly is_practice: Bool,
   pub readonly attempt: Attempt,
   pub readonly stage: Stage = :filling,
   pub readonly sight: Sight = :clear,
@@ -28,7 +29,7 @@ pub type Round {
 }
   // The puzzle is the one that the pattern names, and it's only handed in when it's full.
   claim @attempt.puzzle == @pattern.puzzle()
-  claim every method { @pattern == old @pattern }
+  claim every method { @pattern == old @pattern and @is_practice == old @is_practice }
   claim @stage == :filling or is_full(@attempt)
 
   // Nobody earns a flower by choosing while the portion stays in full view.
@@ -77,10 +78,12 @@ spec fn is_right_at(attempt: Attempt, gap: Point) -> Bool {
 // Coming back to a kolam that was begun shows its portion again, so that counts as a second look.
 pub fn Round.new(from: Bookmark) -> Round {
   claim result.pattern == from.pattern and result.stage == :filling and result.sight == :clear
+  claim result.is_practice == from.is_practice
   claim result.is_unaided == (from.choices.is_empty() and not from.is_begun)
 
   Round {
     pattern: from.pattern,
+    is_practice: from.is_practice,
     attempt: Attempt(from.pattern.puzzle(), choices: from.choices),
     is_unaided: from.choices.is_empty() and not from.is_begun,
   }
@@ -95,6 +98,7 @@ pub fn Round.bookmark(self) -> Bookmark? {
     pattern: @pattern,
     choices: @attempt.choices,
     is_begun: @sight != :clear or not @is_unaided,
+    is_practice: @is_practice,
   }
 }
 
@@ -103,7 +107,7 @@ pub proof fn coming_back_is_fair(round: Round, saved: Bookmark) {
   require round.bookmark() == saved
 
   spec resumed = Round(saved)
-  claim resumed.pattern == round.pattern
+  claim resumed.pattern == round.pattern and resumed.is_practice == round.is_practice
   claim every gap: Point {
     resumed.attempt.choices.get(gap) == round.attempt.choices.get(gap)
   }

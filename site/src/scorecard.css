@@ -1,7 +1,8 @@
 .record { display: grid; gap: 0.75rem; max-width: 41rem; margin-top: 1rem }
-header { display: flex; flex-wrap: wrap; gap: 0.1rem 1rem; align-items: baseline }
-header p { font-weight: 600 }
-h2 { font-size: 1.4rem }
+header { display: flex; gap: 1rem; align-items: center; justify-content: space-between }
+header button { min-height: 2.5rem }
+h2 { margin: 0; font-size: 1.4rem }
+p { margin: 0; font-weight: 600 }
 
 dl { display: block; margin: 0; border-top: 1px solid var(--border) }
 

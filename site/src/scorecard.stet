@@ -9,10 +9,11 @@ pub view Scorecard() {
   <section class="record" aria-labelledby="record">
     <header>
       <h2 id="record">"Your record"</h2>
-      if game.shown_record.is_all_steady() {
-        <p class="success">"All four are steady."</p>
-      }
+      <button on.click={game.start_practice()}><Icon name={icons.target}/>"Practice"</button>
     </header>
+    if game.shown_record.is_all_steady() {
+      <p class="success">"All four are steady."</p>
+    }
     <dl>
       for symmetry in record.symmetries key symmetry { <Row symmetry={symmetry}/> }
     </dl>

@@ -1,0 +1,116 @@
+// Practice, as it's played on the page.
+import test_tabs { BrowserTab, css, open_tab, wait }
+import ./learner { caption, fill, gap, hand_in, open_lesson, path, row, rows, solve, tile, untried }
+
+with test_tabs
+
+test "practice follows the newest try of the symmetry that's weakest" {
+  set_time_limit(120s)
+  (grade, next) = each(("right", 3), ("helped", 12), ("slipped", 7), ("mixed up", 2))
+  tab = open_tab("/")
+  for lesson in [1, 5, 6] {
+    tab.visit("/?lesson={lesson}&pattern=1")
+    solve(tab)
+  }
+
+  tab.visit("/?lesson=12&pattern=1")
+  _ = fill(tab, if grade == "mixed up" { :mirror } else { :half_turn })
+  if grade == "helped" { tab.click("Look again") }
+  if grade == "slipped" { tab.click(gap(1, 0)) }
+  hand_in(tab)
+  expect tab.count(css(".board .slip")) == if grade == "slipped" { 1 } else { 0 }
+  if grade is "slipped" | "mixed up" {
+    tab.click("Mend it")
+    solve(tab)
+  }
+
+  tab.click("Practice")
+  expect row(tab, :half_turn) == grade and caption(tab) == "Practice, from lesson {next}"
+}
+
+test "practice asks before sweeping work away, and leaves other work waiting" {
+  tab = open_lesson(1)
+  tab.click(gap(1, 0))
+  tab.visit("/?lesson=7&pattern=42")
+  tab.click(gap(1, 0))
+  chosen = path(tab, ".chosen")
+  tab.click("Practice")
+  expect tab.is_visible("Sweep this kolam away?")
+  tab.click("Keep going")
+  expect caption(tab) == "Lesson 7 of 12" and path(tab, ".chosen") == chosen
+
+  tab.click("Practice")
+  tab.click("Sweep it away")
+  expect caption(tab) == "Practice, from lesson 1" and tab.is_visible("5 of 5 gaps left")
+  expect tab.texts(css("nav li:nth-child(1) .muted")) == ["One in progress"]
+  expect tab.count(css(".tile .muted")) == 1 and rows(tab) == List.filled(4, untried)
+
+  tab.click(tile(1))
+  expect caption(tab) == "Lesson 1 of 12" and tab.is_visible("4 of 5 gaps left")
+}
+
+test "turning practice down doesn't cost the flower" {
+  tab = open_lesson(2)
+  _ = fill(tab, :half_turn)
+  tab.click("Practice")
+  tab.click("Keep going")
+  hand_in(tab)
+  expect row(tab, :half_turn) == "right" and tab.count(css("nav .flower")) == 1
+}
+
+test "practice marks a wrong kolam that's being drawn, and picks with that try in the record" {
+  tab = open_lesson(9)
+  _ = fill(tab, :two_mirrors)
+  tab.click("Draw the line")
+  tab.click("Practice")
+  expect row(tab, :quarter_turn) == "mixed up"
+  tab.click("Sweep it away")
+  expect caption(tab) == "Practice, from lesson 6"
+}
+
+test "practice ends a drawing, and outlasts a new pattern and a reload" {
+  tab = open_lesson(1)
+  _ = fill(tab, :mirror)
+  tab.click("Draw the line")
+  wait(500ms)
+  tab.click("Practice")
+  expect not tab.is_visible("Sweep this kolam away?") and caption(tab) == "Practice, from lesson 2"
+  tab.click("New pattern")
+  expect caption(tab) == "Practice, from lesson 2"
+  tab.click(gap(1, 0))
+  tab.reload()
+  expect caption(tab) == "Practice, from lesson 2"
+  solve(tab)
+  expect rows(tab) == ["right", "helped", untried, untried]
+
+  tab.click(tile(3))
+  expect caption(tab) == "Lesson 3 of 12"
+}
+
+test "a practice round that's reloaded before its first choice can still earn its lesson's flower" {
+  tab = open_lesson(6)
+  tab.click("Practice")
+  tab.reload()
+  expect caption(tab) == "Practice, from lesson 1"
+  solve(tab)
+  expect tab.name_of(tile(1)) == "Lesson 1: Mirror, finished with a flower"
+
+  // Its link is the lesson's own.
+  tab.click("Copy a link to it")
+  link = tab.copied() else panic("nothing was copied")
+  tab.visit("/?{link.cut('?').1 else ""}")
+  expect caption(tab) == "Lesson 1 of 12"
+}
+
+test "a tile goes back to an unfinished practice round, and then deals an ordinary lesson" {
+  tab = open_tab("/")
+  tab.click("Practice")
+  tab.click(gap(1, 0))
+  tab.visit("/?lesson=1&pattern=1")
+  expect caption(tab) == "Lesson 1 of 12"
+  tab.click(tile(1))
+  expect caption(tab) == "Practice, from lesson 1" and tab.is_visible("4 of 5 gaps left")
+  tab.click(tile(1))
+  tab.click("Sweep it away")
+  expect caption(tab) == "Lesson 1 of 12"
+}
