@@ -29,7 +29,13 @@ pub view Outcome(drawn: Kolam) {
         <p class="praise"><Flower/>"Right first time, with no second look. That earns a flower."</p>
       }
       <Compare/>
-      <Onward/>
+      if game.is_practice {
+        <button class="primary" on.click={game.start_practice(except: game.puzzle.symmetry)}>
+          "Keep practicing"
+        </button>
+      } else {
+        <Onward/>
+      }
       <Sharing/>
     } else {
       <Parts drawn={drawn}/>

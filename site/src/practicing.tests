@@ -1,6 +1,8 @@
 // Practice, as it's played on the page.
 import test_tabs { BrowserTab, css, open_tab, wait }
-import ./learner { caption, fill, gap, hand_in, open_lesson, path, row, rows, solve, tile, untried }
+import ./learner {
+  caption, fill, gap, hand_in, open_lesson, path, row, rows, solve, stated_way, tile, untried,
+}
 
 with test_tabs
 
@@ -82,6 +84,8 @@ test "practice ends a drawing, and outlasts a new pattern and a reload" {
   expect caption(tab) == "Practice, from lesson 2"
   solve(tab)
   expect rows(tab) == ["right", "helped", untried, untried]
+  tab.click("Keep practicing")
+  expect caption(tab) == "Practice, from lesson 5"
 
   tab.click(tile(3))
   expect caption(tab) == "Lesson 3 of 12"
@@ -113,4 +117,68 @@ test "a tile goes back to an unfinished practice round, and then deals an ordina
   tab.click(tile(1))
   tab.click("Sweep it away")
   expect caption(tab) == "Lesson 1 of 12"
+}
+
+// Presses the button, and then finishes each of these lessons rightly. Returns those after which
+// the record said that all four are steady.
+fn practice_rightly(tab: BrowserTab, button: Str, lessons: [Int]) -> List<Int> {
+  var steady_after = List<Int>()
+  for i, lesson in lessons {
+    tab.click(if i == 0 { button } else { "Keep practicing" })
+    expect caption(tab) == "Practice, from lesson {lesson}"
+    solve(tab)
+    expect tab.texts(css(".outcome .primary")) == ["Keep practicing"]
+    expect not tab.has_text(css(".outcome"), "lesson")
+    if tab.is_visible("All four are steady.") { steady_after.push(lesson) }
+  }
+
+  steady_after
+}
+
+test "a learner who's always right is steady in all four after twelve kolams" {
+  set_time_limit(120s)
+  tab = open_tab("/")
+  expect practice_rightly(tab, "Practice", [1, 2, 5, 6, 3, 4, 8, 9, 10, 7, 8, 11]) == [11]
+  expect tab.texts(css(".tally"))[0].starts_with("11 of 12 ")
+    and tab.count(css("nav .flower")) == 11
+  expect practice_rightly(tab, "Keep practicing", [10, 12]) == [10, 12]
+}
+
+test "a learner who mirrored in every lesson is taken through the turns" {
+  set_time_limit(120s)
+  tab = open_tab("/")
+  for lesson in 1..=12 {
+    tab.visit("/?lesson={lesson}&pattern=1")
+    _ = fill(tab, if stated_way(tab) is :mirror | :half_turn { :mirror } else { :two_mirrors })
+    hand_in(tab)
+    if tab.is_visible("Mend it") {
+      tab.click("Mend it")
+      solve(tab)
+    }
+  }
+
+  expect rows(tab) == [
+    "right, right, right, Steady",
+    "mixed up, mixed up, mixed up, mixed up",
+    "right, right",
+    "mixed up, mixed up, mixed up",
+  ]
+  expect practice_rightly(tab, "Practice", [2, 6, 4, 9, 7, 11, 8]) == [8]
+}
+
+test "keeping on leaves the symmetry that was just done, whatever another tab has done since" {
+  tab = open_tab("/")
+  tab.click("Practice")
+  _ = fill(tab, :half_turn)
+  hand_in(tab)
+  expect not tab.is_visible("Keep practicing")
+  tab.click("Mend it")
+  solve(tab)
+  expect tab.texts(css(".outcome > button")) == ["Keep practicing"]
+  solve(open_lesson(2))
+
+  // Mirror is still the weakest, and the record's own button may pick it.
+  (button, next) = each(("Keep practicing", 5), ("Practice", 1))
+  tab.click(button)
+  expect caption(tab) == "Practice, from lesson {next}"
 }
