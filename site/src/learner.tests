@@ -99,3 +99,5 @@ pub fn row(tab: BrowserTab, way: Way) -> Text {
 pub fn rows(tab: BrowserTab) -> List<Text> { Way.all.map(way => row(tab, way)) }
 
 pub const untried: Text = "Not tried yet"
+
+pub fn main_button(tab: BrowserTab) -> Text { tab.texts(css(".panel .primary")).join(", ") }

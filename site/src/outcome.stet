@@ -59,10 +59,17 @@ view Onward() {
     progress.doorstep.first_unfinished()
   }
 
+  live was_wrong = progress.record.grade_of(game.pattern) is some(:mixed_up | :slipped)
+
+  if @was_wrong {
+    <button class="primary" on.click={game.new_pattern()}>"Try another like it"</button>
+  }
   if @next is some(next) {
-    <button class="primary" on.click={game.open_lesson(next)}>"Go on to lesson {next}"</button>
+    <button class="onward" class.primary={not @was_wrong} on.click={game.open_lesson(next)}>
+      "Go on to lesson {next}"
+    </button>
   } else {
-    <p>"That's every lesson finished. Each of them has more patterns to try."</p>
+    <p>"That's every lesson finished. Press Practice, in your record, for what you most need."</p>
   }
 }
 

@@ -1,5 +1,7 @@
 import test_tabs { BrowserTab, css, wait }
-import ./learner { Way, crosses, fill, gap, hand_in, hidden_gaps, open_lesson, path, solve }
+import ./learner {
+  Way, caption, crosses, fill, gap, hand_in, hidden_gaps, main_button, open_lesson, path, solve,
+}
 
 with test_tabs
 
@@ -56,6 +58,30 @@ test "mending opens only the gaps that were wrong" {
   tab.click("Mend it")
   expect tab.is_visible("1 of 5 gaps left") and tab.attribute(gap(2, 1), "data-state") == "open"
   expect tab.is_disabled("Undo") and tab.is_focused(gap(2, 1))
+}
+
+test "a kolam that had to be mended leads to another like it, and one that didn't leads on" {
+  tab = open_lesson(2)
+  shown = path(tab, ".shown")
+  grade = each("right", "helped", "mixed up", "slipped")
+  _ = fill(tab, if grade == "mixed up" { :mirror } else { :half_turn })
+  if grade == "helped" { tab.click("Look again") }
+  if grade == "slipped" { tab.click(gap(1, 0)) }
+  hand_in(tab)
+  if grade is "right" | "helped" {
+    expect main_button(tab) == "Go on to lesson 3" and not tab.is_visible("Try another like it")
+    return
+  }
+
+  expect main_button(tab) == "Mend it"
+  tab.click("Mend it")
+  solve(tab)
+  expect main_button(tab) == "Try another like it"
+  (button, lesson) = each(("Try another like it", 2), ("Go on to lesson 3", 3))
+  tab.click(button)
+  expect caption(tab) == "Lesson {lesson} of 12" and path(tab, ".shown") != shown
+  solve(tab)
+  expect main_button(tab) == "Go on to lesson {lesson + 1}"
 }
 
 test "the answer and the other method can each be acted out over the learner's line" {

@@ -1,7 +1,8 @@
 // Practice, as it's played on the page.
 import test_tabs { BrowserTab, css, open_tab, wait }
 import ./learner {
-  caption, fill, gap, hand_in, open_lesson, path, row, rows, solve, stated_way, tile, untried,
+  caption, fill, gap, hand_in, main_button, open_lesson, path, row, rows, solve, stated_way, tile,
+  untried,
 }
 
 with test_tabs
@@ -127,7 +128,7 @@ fn practice_rightly(tab: BrowserTab, button: Str, lessons: [Int]) -> List<Int> {
     tab.click(if i == 0 { button } else { "Keep practicing" })
     expect caption(tab) == "Practice, from lesson {lesson}"
     solve(tab)
-    expect tab.texts(css(".outcome .primary")) == ["Keep practicing"]
+    expect main_button(tab) == "Keep practicing"
     expect not tab.has_text(css(".outcome"), "lesson")
     if tab.is_visible("All four are steady.") { steady_after.push(lesson) }
   }
@@ -163,6 +164,8 @@ test "a learner who mirrored in every lesson is taken through the turns" {
     "right, right",
     "mixed up, mixed up, mixed up",
   ]
+  expect main_button(tab) == "Try another like it"
+  expect tab.has_text(css(".outcome"), "That's every lesson finished. Press Practice")
   expect practice_rightly(tab, "Practice", [2, 6, 4, 9, 7, 11, 8]) == [8]
 }
 

@@ -74,7 +74,9 @@ test "the twelfth kolam finishes the doorstep, and the next visit starts again f
   expect tab.is_visible("Lesson 12 of 12")
   _ = fill(tab, :half_turn)
   hand_in(tab)
-  expect tab.is_visible("That's every lesson finished. Each of them has more patterns to try.")
+  expect tab.is_visible(
+    "That's every lesson finished. Press Practice, in your record, for what you most need."
+  )
   tab.reload()
   expect tab.is_visible("Lesson 1 of 12") and tab.count(css("nav .flour")) == 12
 }

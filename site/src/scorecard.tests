@@ -1,5 +1,5 @@
 import test_tabs { BrowserTab, css, open_tab, wait }
-import ./learner { fill, gap, hand_in, open_lesson, row, rows, solve, tile, untried }
+import ./learner { fill, gap, hand_in, main_button, open_lesson, row, rows, solve, untried }
 
 with test_tabs
 
@@ -49,10 +49,12 @@ test "a try is saved as it's handed in, and nothing that's done afterwards chang
   tab.click("Mend it")
   solve(tab)
   expect tab.is_visible("The kolam is complete.") and row(tab, :half_turn) == "mixed up"
+  expect main_button(tab) == "Try another like it" and tab.is_visible("Go on to lesson 3")
 
   tab.visit("/?lesson=2&pattern=1")
   solve(tab)
   expect rows(tab) == [untried, "mixed up", untried, untried]
+  expect main_button(tab) == "Try another like it"
 }
 
 test "while a line is drawn, the record holds still, whatever another tab hands in" {
@@ -91,7 +93,7 @@ test "a row shows five tries, and one that has left it doesn't count again" {
   hand_in(tab)
   tab.click("Mend it")
   solve(tab)
-  expect tab.is_visible("The kolam is complete.")
+  expect main_button(tab) == "Try another like it"
   expect row(tab, :half_turn) == "mixed up, right, right, right, helped"
 }
 
