@@ -26,6 +26,21 @@ pub view Help(on.close) {
           "turned, or the other way round. A blue square marks any other slip."
         </li>
       </ol>
+      <h3>"Your record"</h3>
+      <p>
+        "The first time that you hand a pattern in is a try, and mending it changes nothing. A try "
+        "is “right” if it earned a flower, and “helped” if it was right without one. It's “mixed up” "
+        "if you used a mirror in place of a turn, or the other way round, and “slipped” if it was "
+        "wrong in any other way. Each symmetry shows its last five tries, oldest first, and is "
+        "“Steady” while the last three are right."
+      </p>
+      <h3>"Practice"</h3>
+      <p>
+        "Practice deals a new pattern in the symmetry that has the fewest right. It goes up one of "
+        "that symmetry's lessons if your last try was right, stays if it was helped, goes down if it "
+        "slipped, and starts from the first if it was mixed up. “Keep practicing” then switches you "
+        "to another symmetry."
+      </p>
       <h3>"Keys"</h3>
       <p>"Tab to the board, and move between its gaps with the arrow keys."</p>
       <div class="sheets">

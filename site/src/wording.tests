@@ -149,3 +149,11 @@ test "the help tells the two marks apart as the board does" {
   )
   expect tab.has_text(css("dialog"), "A blue square marks any other slip.")
 }
+
+test "the help explains each word in the record, and practice" {
+  tab = open_lesson(1)
+  words = tab.texts(css(".key li")) + ["Steady", "Keep practicing"]
+  tab.click("How to play")
+  expect tab.texts(css("dialog h3")) == ["Your record", "Practice", "Keys"]
+  for word in words { expect tab.has_text(css("dialog"), "“{word}”") }
+}
