@@ -24,7 +24,9 @@
 
 /* A disc lights up under the pointer or the focus, and a small diamond marks a gap that's still open. */
 .gap::before { inset: 10%; border-radius: 50% }
-.gap::after { inset: 39%; border: 2px solid var(--turmeric); border-radius: 2px; opacity: 0 }
+
+/* On a phone's largest grid, a smaller diamond would look like a dot. */
+.gap::after { inset: min(39%, 50% - 5.5px); border: 2px solid var(--turmeric); border-radius: 2px; opacity: 0 }
 .gap[data-state="open"]::after { background: #ffc53d30; opacity: 0.9 }
 .gap:focus-visible::before { outline: 2px solid var(--flour); background: #fff2 }
 
