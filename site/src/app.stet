@@ -33,6 +33,9 @@ claim before Round.new(from) {
   if dealer.another_pattern returned from.pattern { progress.has_tried(from.pattern) returned false }
 }
 
+// A round only leaves the board if it had no work to lose, or the learner agreed to lose it.
+claim before game.start(_) { game.may_sweep returned true }
+
 view Page() {
   var is_helping = false
 

@@ -169,6 +169,7 @@ type Step =
   | undo
   | solve
   | new_pattern
+  | practice
   | press_tile(OneOrTwo)
   | follow_link(lesson: OneOrTwo, pattern: OneOrTwo)
   | visit_again
@@ -181,11 +182,7 @@ data Work { title: Text, shown: Text, chosen: Text }
 
 fn work_on(tab: BrowserTab) -> Work? {
   if tab.count(css(".gap[data-state=cross], .gap[data-state=turn]")) == 0 { return none }
-  Work {
-    title: caption(tab),
-    shown: path(tab, ".shown"),
-    chosen: path(tab, ".chosen"),
-  }
+  Work { title: caption(tab), shown: path(tab, ".shown"), chosen: path(tab, ".chosen") }
 }
 
 // A step may use up the work that's on its own board, and no other.
@@ -231,6 +228,7 @@ fn play(turns: [Turn]) {
       :undo => change_board(tab, edit owed, () => tab.press("ctrl+z"))
       :solve => if is_filling { solve(tab, edit owed) }
       :new_pattern => change_board(tab, edit owed, () => leave_by(tab, "New pattern"))
+      :practice => change_board(tab, edit owed, () => leave_by(tab, "Practice"))
       :press_tile(lesson) => change_board(tab, edit owed, () => leave_by(tab, tile(lesson)))
       :follow_link(lesson, pattern) => tab.visit("/?lesson={lesson}&pattern={pattern}")
       :visit_again => tab.visit("/")
@@ -258,4 +256,13 @@ test "work is only lost by sweeping it away, whatever is done in two tabs" (turn
 
 test "a tab with nothing on its board can move on without losing another's work" {
   play([Turn { tab: 1, step: :press(0) }, Turn { tab: 2, step: :press_tile(1) }])
+}
+
+test "practice in one tab leaves another's work in the same lesson, practice or not" {
+  first = each(Step.undo, :practice)
+  play(
+    [(1, first), (1, :press(0)), (2, :practice), (2, :press(1)), (2, :practice)].map(
+      ((tab, step)) => Turn { tab, step }
+    )
+  )
 }

@@ -1,5 +1,7 @@
 import test_tabs { BrowserTab, css, open_tab, wait }
-import ./learner { fill, gap, hand_in, main_button, open_lesson, row, rows, solve, untried }
+import ./learner {
+  Way, crosses, fill, gap, hand_in, main_button, open_lesson, path, row, rows, solve, untried,
+}
 
 with test_tabs
 
@@ -120,4 +122,53 @@ test "the learner is told when a try can't be saved, and mending still doesn't r
   solve(tab)
   tab.reload()
   expect row(tab, :half_turn) == "mixed up"
+}
+
+type OneOrTwo = Int where 1 <= it <= 2
+type Answer = turned | mirrored | one_off
+type Step = follow_link(pattern: OneOrTwo) | hand_in(Answer) | reload
+type Turns = List<(OneOrTwo, Step)> where it.size <= 6
+
+// Hands in lesson 2's kolam, mending it first if need be. Returns what the page made of it.
+fn answer_with(tab: BrowserTab, answer: Answer) -> Text {
+  if tab.is_visible("Mend it") { tab.click("Mend it") }
+  shown = path(tab, ".shown")
+  way = if answer == :mirrored { Way.mirror } else { :half_turn }
+  for (x, y) in [(1, -2), (2, -1), (1, 0), (2, 1), (1, 2)] {
+    (from_x, from_y) = way.source(x, y)
+    is_crossed = crosses(shown, from_x, from_y) != (answer == :one_off and y == 0)
+    tab.press_in(gap(x, y), if is_crossed { "x" } else { "t" })
+  }
+
+  tab.click("Draw the line")
+  tab.click("Skip to the end")
+  match tab.texts(css(".outcome h3"))[0] {
+    "The kolam is complete." => if tab.count(css(".praise")) == 1 { "right" } else { "helped" }
+    "You used a mirror in place of a turn." => "mixed up"
+    else => "slipped"
+  }
+}
+
+test "each pattern counts as it was first handed in, whatever is done in two tabs" (turns: Turns) {
+  set_time_limit(5m)
+  tabs = [open_lesson(2), open_lesson(2)]
+  var on_board = [1, 1], first_tries = Map<Int, Text>()
+  for (number, step) in turns {
+    tab = tabs[number - 1]
+    match step {
+      :follow_link(pattern) => {
+        tab.visit("/?lesson=2&pattern={pattern}")
+        on_board[number - 1] = pattern
+      }
+      :hand_in(answer) => {
+        if tab.is_visible("The kolam is complete.") { tab.reload() }
+        grade = answer_with(tab, answer)
+        _ = first_tries.get_or_insert(on_board[number - 1], grade)
+      }
+      :reload => tab.reload()
+    }
+
+    wanted = if first_tries.is_empty() { untried } else { first_tries.values().join(", ") }
+    for either in tabs { expect row(either, :half_turn) == wanted }
+  }
 }
