@@ -28,13 +28,10 @@ claim before Round.new(from) {
     or progress.is_on_doorstep(from.pattern) returned false
 }
 
-// A new pattern is never one that's been tried.
-claim before Round.new(from) {
-  if dealer.another_pattern returned from.pattern { progress.has_tried(from.pattern) returned false }
-}
-
 // A round only leaves the board if it had no work to lose, or the learner agreed to lose it.
-claim before game.start(_) { game.may_sweep returned true }
+claim before game.start(_) {
+  game.is_solved or game.attempt.choices.is_empty() or dialog.confirm returned true
+}
 
 view Page() {
   var is_helping = false

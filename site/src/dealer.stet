@@ -42,6 +42,8 @@ pub fn forget_link() {
 }
 
 fn any_pattern(lesson: Lesson) -> Pattern {
+  claim progress.has_tried(result) returned false
+
   loop {
     candidate = Pattern { lesson, seed: Random.below(lessons.seeds) }
     if not progress.has_tried(candidate) and not progress.is_on_doorstep(candidate) {

@@ -112,7 +112,10 @@ pub action new_pattern() {
   skip if running
 
   if not await may_sweep() { return }
-  start(Bookmark { pattern: dealer.another_pattern(@pattern.lesson, @puzzle), is_practice: @is_practice })
+  start(Bookmark {
+    pattern: dealer.another_pattern(@pattern.lesson, @puzzle),
+    is_practice: @is_practice,
+  })
 }
 
 // This always deals a new pattern, so any work that's waiting in the lesson stays on its tile.

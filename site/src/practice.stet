@@ -1,36 +1,33 @@
 // Decides from the record what the learner most needs to practice.
 import ./lessons { Lesson }
-import ./record { Grade, Record, symmetries }
+import ./record { Record, Try, symmetries }
 import ./symmetry { Symmetry }
 
 pub fn next_lesson(record: Record, just_done: Symmetry?) -> Lesson {
-  claim lessons.symmetry_of(result) != just_done
-  claim result == lesson_in(record, weakest(record, just_done))
-
-  lesson_in(record, weakest(record, just_done))
-}
-
-fn weakest(record: Record, just_done: Symmetry?) -> Symmetry {
-  claim result != just_done
+  spec picked = lessons.symmetry_of(result)
+  claim picked != just_done
   claim every other: Symmetry {
-    other == just_done or other == result or is_needed_more(record, result, other)
+    other == just_done or other == picked or is_needed_more(record, picked, other)
   }
 
-  // Of those that have never been tried, min_by gives the first.
-  symmetries
+  claim is_next_step(record.row(picked).last(), result)
+
+  weakest = symmetries
       .filter(symmetry => symmetry != just_done)
-      .min_by(
-        symmetry => (
-          count(record, symmetry, :right),
-          -count(record, symmetry, :mixed_up),
-          record.tries.find_last_where(made => made.symmetry() == symmetry) else -1,
-        )
-      )
+      .min_by(symmetry => standing(record, symmetry))
     else panic("only one of the four is left out")
+  lesson_in(record, weakest)
 }
 
-fn count(record: Record, symmetry: Symmetry, grade: Grade) -> Int {
-  record.row(symmetry).count(made => made.grade == grade)
+// The lower this is, the more the symmetry needs practice.
+fn standing(record: Record, symmetry: Symmetry) -> (Int, Int, Int, Int) {
+  row = record.row(symmetry)
+  (
+    row.count(made => made.grade == :right),
+    -row.count(made => made.grade == :mixed_up),
+    record.tries.find_last_where(made => made.symmetry() == symmetry) else -1,
+    symmetries.find(symmetry) else panic("every symmetry has a row"),
+  )
 }
 
 spec fn is_needed_more(record: Record, one: Symmetry, other: Symmetry) -> Bool {
@@ -52,8 +49,28 @@ spec fn is_needed_more(record: Record, one: Symmetry, other: Symmetry) -> Bool {
   }
 }
 
+// Among its symmetry's lessons, this is the one that the newest try leads to.
+spec fn is_next_step(newest: Try?, to: Lesson) -> Bool {
+  every other: Lesson {
+    if lessons.symmetry_of(other) == lessons.symmetry_of(to) {
+      match newest {
+        none => to <= other
+        some(Try { pattern, grade }) => match grade {
+          :right => pattern.lesson <= to
+            and if pattern.lesson < other { pattern.lesson < to <= other }
+          :helped => to == pattern.lesson
+          :slipped => to <= pattern.lesson
+            and if other < pattern.lesson { other <= to < pattern.lesson }
+          :mixed_up => to <= other
+        }
+      }
+    }
+  }
+}
+
 fn lesson_in(record: Record, symmetry: Symmetry) -> Lesson {
   claim lessons.symmetry_of(result) == symmetry
+  claim is_next_step(record.row(symmetry).last(), result)
 
   ladder = lessons.with_symmetry(symmetry)
   newest = record.row(symmetry).last() else return ladder[0]

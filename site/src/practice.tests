@@ -1,4 +1,4 @@
-import ./record { record_of }
+import ./record { Grade, record_of }
 
 // What "Practice" deals after these tries, or "Keep practicing" after a round of a lesson.
 fn picked(tries: [(Lesson, Grade)], after: Lesson? = none) -> Lesson {

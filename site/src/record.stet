@@ -44,6 +44,12 @@ pub fn Record.grade_of(self, pattern: Pattern) -> Grade? {
 }
 
 pub fn Record.add(edit self, handed_in: Try) {
+  // No pattern comes to count twice.
+  claim every pattern: Pattern {
+    @tries.count(made => made.pattern == pattern)
+      <= max(1, (old @tries).count(made => made.pattern == pattern))
+  }
+
   claim @tries
     == if old @has_tried(handed_in.pattern) { old @tries } else { old @tries + [handed_in] }
 

@@ -29,7 +29,9 @@ pub type Round {
 }
   // The puzzle is the one that the pattern names, and it's only handed in when it's full.
   claim @attempt.puzzle == @pattern.puzzle()
-  claim every method { @pattern == old @pattern and @is_practice == old @is_practice }
+  claim every method {
+    @pattern == old @pattern and @is_practice == old @is_practice
+  }
   claim @stage == :filling or is_full(@attempt)
 
   // Nobody earns a flower by choosing while the portion stays in full view.
