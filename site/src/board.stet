@@ -28,7 +28,7 @@ pub view Board() {
     match game.stage {
       :filling => {
         <ShownGaps/>
-        <GapButtons key={game.pattern}/>
+        <GapButtons key={game.deal}/>
       }
       :drawing => {}
       :marked => <MistakeButtons/>

@@ -12,7 +12,7 @@ pub view Brief() {
 
   <section class="brief">
     <button class="example floor plain" aria-label="Replay the example" on.click={@replays += 1}>
-      <Example symmetry={@symmetry} key={(game.pattern, @replays)}/>
+      <Example symmetry={@symmetry} key={(game.deal, @replays)}/>
     </button>
     <div>
       <small class="muted">

@@ -4,7 +4,8 @@
 .choices small { display: block; color: var(--muted-foreground); font-size: 1em; font-weight: 400 }
 .choices svg { flex: none; width: 3.75rem; border-radius: 8px; background: var(--floor) }
 
-.tools button { flex: auto; min-height: 2.5rem }
+.tools { display: grid; grid-template-columns: 1fr 1fr; gap: 0.5rem }
+.tools button { min-height: 2.5rem }
 .gaps-left { width: 100%; max-width: none }
 .gaps-left progress { width: 100% }
 

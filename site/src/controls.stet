@@ -13,7 +13,7 @@ pub view Controls() {
       </li>
       <li><Sample choice={:turn}/><div>"Press it again "<small>"and they turn."</small></div></li>
     </ul>
-    <div class="row tools">
+    <div class="tools">
       <button disabled={sight.current == :clear} on.click={game.look_again()}>
         <Icon name={icons.eye}/>"Look again"
       </button>
@@ -22,6 +22,9 @@ pub view Controls() {
       </button>
       <button disabled={game.gaps_left == 0} on.click={game.cross_the_rest()}>
         <Icon name={icons.x}/>"Cross the rest"
+      </button>
+      <button disabled={not game.can_start_over} on.click={game.start_over()}>
+        <Icon name={icons.rotate_ccw}/>"Start over"
       </button>
     </div>
     <Progress/>

@@ -22,6 +22,7 @@ pub live attempt = @round.attempt
 pub live stage = @round.stage
 pub live is_unaided = @round.is_unaided
 pub live can_undo = @round.can_undo()
+pub live can_start_over = @round.can_start_over()
 pub live puzzle = @attempt.puzzle
 pub live gaps_left = @attempt.open_gaps().size
 
@@ -29,6 +30,10 @@ pub live drawn = @round.drawn()
 pub live lines = @drawn.map(kolam => loops.trace(kolam)) else []
 pub live mistakes = @round.mistakes()
 pub live is_solved = @stage == :marked and @round.finished() is not none
+
+// A view with this key starts afresh for a new pattern, and for one that's started over.
+var times_started_over = 0
+pub live deal = (@pattern, @times_started_over)
 
 // A hand-in is saved before its line is drawn, and nothing may give the verdict away meanwhile.
 var doorstep_before_drawing = Doorstep()
@@ -127,10 +132,24 @@ pub action start_practice(except: Symmetry? = none) {
   start(Bookmark { pattern: dealer.another_pattern(lesson, @puzzle), is_practice: true })
 }
 
+// The round stays on the board, so its link stays too, and keep_bookmark saves it as usual.
+pub action start_over() {
+  skip if running
+
+  if not await agrees_to_sweep() { return }
+  @round.start_over()
+  @times_started_over += 1
+  present_round()
+}
+
 // A kolam that's still being drawn is marked first, since only a wrong one has anything to lose.
 fn may_sweep() -> Bool {
   end_drawing()
   if @is_solved or @attempt.choices.is_empty() { return true }
+  await agrees_to_sweep()
+}
+
+fn agrees_to_sweep() -> Bool {
   await dialog.confirm(
     "Sweep this kolam away?",
     detail: "It isn't finished, and the gaps that you've filled will be lost.",
@@ -144,6 +163,10 @@ fn start(from: Bookmark) {
   @round = Round(from)
   progress.replace_bookmark(@shelved, none)
   @shelved = from
+  present_round()
+}
+
+fn present_round() {
   review.reset()
   Window.focus("symmetry")
   Window.scroll_to("top")

@@ -101,3 +101,8 @@ pub fn rows(tab: BrowserTab) -> List<Text> { Way.all.map(way => row(tab, way)) }
 pub const untried: Text = "Not tried yet"
 
 pub fn main_button(tab: BrowserTab) -> Text { tab.texts(css(".panel .primary")).join(", ") }
+
+pub fn start_over(tab: BrowserTab) {
+  tab.click("Start over")
+  tab.click("Sweep it away")
+}

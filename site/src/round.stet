@@ -205,6 +205,26 @@ pub fn Round.mend(edit self) {
   target = @attempt.puzzle.target
   var kept = copy @attempt.choices
   kept.retain((gap, choice) => choice == target.at(gap))
+  @go_again(kept)
+}
+
+// There has to be a choice to sweep away, and a line that's being drawn is seen to its end.
+pub fn Round.can_start_over(self) -> Bool {
+  match @stage {
+    :filling => not @attempt.choices.is_empty()
+    :drawing => false
+    :marked => @finished() is none
+  }
+}
+
+// Opens every gap again. Unlike a new round, this remembers that the pattern has been seen.
+pub fn Round.start_over(edit self) {
+  if @can_start_over() { @go_again(Map()) }
+}
+
+fn Round.go_again(edit self, take kept: Map<Point, Choice>) {
+  proved require @stage == :marked or not @attempt.choices.is_empty()
+
   @attempt = Attempt(@attempt.puzzle, choices: kept)
   @history.clear()
   @stage = :filling
