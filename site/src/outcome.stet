@@ -42,6 +42,7 @@ pub view Outcome(drawn: Kolam) {
       <Compare/>
       <Explanation drawn={drawn}/>
       <button class="primary" on.click={mend()}>"Mend it"</button>
+      <button class="again" on.click={game.start_over()}>"Start over"</button>
     }
   </section>
 }

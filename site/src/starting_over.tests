@@ -1,8 +1,8 @@
 // Starting over on the same pattern, as it's played on the page.
 import test_tabs { BrowserTab, css, open_tab, wait }
 import ./learner {
-  caption, fill, gap, hand_in, hidden_gaps, open_lesson, path, row, rows, solve, start_over, tile,
-  untried,
+  caption, fill, gap, hand_in, hidden_gaps, main_button, open_lesson, path, row, rows, solve,
+  start_over, tile, untried,
 }
 
 with test_tabs
@@ -120,4 +120,47 @@ test "the keys start again from the heading and the first gap" {
   expect tab.attribute(gap(1, -2), "tabindex") == "-1"
   start_over(tab)
   expect tab.is_focused(css("#symmetry")) and tab.attribute(gap(1, -2), "tabindex") == "0"
+}
+
+test "a wrong kolam can be started over once it's marked, and its marks and comparison go" {
+  tab = open_lesson(2)
+  _ = fill(tab, :mirror)
+  tab.click("Draw the line")
+  wait(1s)
+  expect not tab.is_visible("Start over")
+  wait(5s)
+  expect main_button(tab) == "Mend it"
+  expect tab.texts(css(".outcome > button")) == ["Mend it", "Start over"]
+
+  tab.click("If mirrored")
+  tab.click("Start over")
+  tab.click("Keep going")
+  expect tab.count(css(".board .mark")) == 2 and tab.count(css(".board .copy")) == 1
+  start_over(tab)
+  expect tab.is_visible("5 of 5 gaps left") and is_in_full_view(tab)
+  expect tab.count(css(".board .mark, .board .copy, .board .line, .comparing")) == 0
+}
+
+test "the gaps that mending kept are swept away too, and stay so after a reload" {
+  tab = open_lesson(2)
+  _ = fill(tab, :mirror)
+  hand_in(tab)
+  tab.click("Mend it")
+  expect tab.is_visible("2 of 5 gaps left")
+  start_over(tab)
+  expect tab.is_visible("5 of 5 gaps left")
+  tab.reload()
+  expect tab.is_visible("5 of 5 gaps left")
+}
+
+test "a clean go at a wrong kolam finishes it, with no flower and no second try in the record" {
+  tab = open_lesson(2)
+  _ = fill(tab, :mirror)
+  hand_in(tab)
+  start_over(tab)
+  if each(false, true) { tab.reload() }
+  solve(tab)
+  expect tab.name_of(tile(2)) == "Lesson 2: Half turn, finished"
+  expect row(tab, :half_turn) == "mixed up" and main_button(tab) == "Try another like it"
+  expect not tab.is_visible("Start over")
 }
