@@ -26,6 +26,10 @@ pub view Help(on.close) {
           "turned, or the other way round. A blue square marks any other slip."
         </li>
       </ol>
+      <p>
+        "“Start over” sweeps your choices away, for a clean go at the same pattern. It isn't a try, "
+        "but you'll have seen the pattern twice, so that go can't earn a flower."
+      </p>
       <h3>"Your record"</h3>
       <p>
         "The first time that you hand a pattern in is a try, and mending it changes nothing. A try "

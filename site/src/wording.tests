@@ -157,3 +157,10 @@ test "the help explains each word in the record, and practice" {
   expect tab.texts(css("dialog h3")) == ["Your record", "Practice", "Keys"]
   for word in words { expect tab.has_text(css("dialog"), "“{word}”") }
 }
+
+test "the help says what starting over does, and what it costs" {
+  tab = open_lesson(1)
+  tab.click("How to play")
+  expect tab.has_text(css("dialog"), "“Start over” sweeps your choices away")
+  expect tab.has_text(css("dialog"), "that go can't earn a flower.")
+}
