@@ -20,4 +20,5 @@ h3 { font-size: 1.3rem; outline: none }
 .segmented button { flex: 1 }
 
 .praise { display: flex; gap: 0.6rem; align-items: center; font-weight: 600 }
+.steady { font-weight: 600 }
 .onward, .again { width: 100% }

@@ -30,6 +30,9 @@ pub view Outcome(drawn: Kolam) {
       }
       <Compare/>
       if game.is_practice {
+        if progress.record.is_all_steady() {
+          <p class="success steady">"All four are steady."</p>
+        }
         <button class="primary" on.click={game.start_practice(except: game.puzzle.symmetry)}>
           "Keep practicing"
         </button>

@@ -120,6 +120,10 @@ test "a tile goes back to an unfinished practice round, and then deals an ordina
   expect caption(tab) == "Lesson 1 of 12"
 }
 
+const all_steady: Text = "All four are steady."
+
+fn outcome_says_steady(tab: BrowserTab) -> Bool { tab.has_text(css(".outcome"), all_steady) }
+
 // Presses the button, and then finishes each of these lessons rightly. Returns those after which
 // the record said that all four are steady.
 fn practice_rightly(tab: BrowserTab, button: Str, lessons: [Int]) -> List<Int> {
@@ -130,7 +134,10 @@ fn practice_rightly(tab: BrowserTab, button: Str, lessons: [Int]) -> List<Int> {
     solve(tab)
     expect main_button(tab) == "Keep practicing"
     expect not tab.has_text(css(".outcome"), "lesson")
-    if tab.is_visible("All four are steady.") { steady_after.push(lesson) }
+    expect not tab.is_visible("Start over")
+    is_steady = tab.texts(css(".record > p")) == [all_steady]
+    expect outcome_says_steady(tab) == is_steady
+    if is_steady { steady_after.push(lesson) }
   }
 
   steady_after
@@ -143,6 +150,48 @@ test "a learner who's always right is steady in all four after twelve kolams" {
   expect tab.texts(css(".tally"))[0].starts_with("11 of 12 ")
     and tab.count(css("nav .flower")) == 11
   expect practice_rightly(tab, "Keep practicing", [10, 12]) == [10, 12]
+}
+
+// Saves a right try for each of these lessons, as another tab would.
+fn record_right_tries(tab: BrowserTab, lessons: [Int]) {
+  var tries = List<Text>()
+  for seed, lesson in lessons {
+    tries.push("\{\"pattern\":\{\"lesson\":{lesson},\"seed\":{seed + 100}},\"grade\":\"right\"}")
+  }
+
+  tab.store(:local, "kolam.record", "\{\"tries\":[{tries.join(",")}],\"earlier\":[]}")
+}
+
+test "at 1280 by 800, the twelfth kolam says that all four are steady without scrolling" {
+  set_time_limit(120s)
+  tab = open_tab("/")
+  tab.resize(1280, 800)
+  record_right_tries(tab, [1, 2, 5, 6, 3, 4, 8, 9, 10, 7, 8])
+  tab.click("Practice")
+  expect caption(tab) == "Practice, from lesson 11"
+  solve(tab)
+  for view in ["Yours", "If mirrored"] {
+    tab.click(view)
+    words = tab.bounding_box(css(".outcome p", text: all_steady))
+    button = tab.bounding_box("Keep practicing")
+    expect tab.bounding_box(css(".page")).y == 0.0
+    expect words.y + words.height <= button.y and button.y + button.height <= 800.0
+  }
+}
+
+test "only a finished practice round says that all four are steady, and only while they are" {
+  tab = open_lesson(1)
+  record_right_tries(tab, [1, 2, 5, 6].flat_map(lesson => [lesson, lesson, lesson]))
+  solve(tab)
+  expect tab.is_visible(all_steady) and not outcome_says_steady(tab)
+  tab.click("Practice")
+  solve(tab)
+  expect outcome_says_steady(tab)
+
+  other = open_lesson(2)
+  _ = fill(other, :mirror)
+  hand_in(other)
+  expect main_button(tab) == "Keep practicing" and not tab.is_visible(all_steady)
 }
 
 test "a learner who mirrored in every lesson is taken through the turns" {
