@@ -1,5 +1,5 @@
 import test_tabs { BrowserTab, css, open_tab, wait }
-import ./learner { Way, caption, crosses, fill, gap, hand_in, open_lesson, path, tile }
+import ./learner { Way, caption, crosses, fill, gap, hand_in, open_lesson, path, start_over, tile }
 
 with test_tabs
 
@@ -168,6 +168,7 @@ type Step =
   | press(GapIndex)
   | undo
   | solve
+  | start_over
   | new_pattern
   | practice
   | press_tile(OneOrTwo)
@@ -227,6 +228,12 @@ fn play(turns: [Turn]) {
       }
       :undo => change_board(tab, edit owed, () => tab.press("ctrl+z"))
       :solve => if is_filling { solve(tab, edit owed) }
+      :start_over => if work_on(tab) is some(work) {
+        change_board(tab, edit owed, () => start_over(tab))
+        tab.reload()
+        expect work_on(tab) is none
+        expect caption(tab) == work.title and path(tab, ".shown") == work.shown
+      }
       :new_pattern => change_board(tab, edit owed, () => leave_by(tab, "New pattern"))
       :practice => change_board(tab, edit owed, () => leave_by(tab, "Practice"))
       :press_tile(lesson) => change_board(tab, edit owed, () => leave_by(tab, tile(lesson)))

@@ -24,6 +24,7 @@ type Step =
   | cross_the_rest
   | undo
   | look_again
+  | start_over(agrees: Bool)
   | set_pace(pace: PaceIndex, is_in_another_tab: Bool)
   | pause
   | reload
@@ -55,6 +56,8 @@ fn Model.set(edit self, index: GapIndex, state: Str) {
   states[index] = state
   @change_to(states)
 }
+
+fn Model.has_choices(self) -> Bool { @states.any(state => state != "open") }
 
 fn Model.look(edit self) {
   if @seconds_left.take() is not none { @can_earn_flower = false }
@@ -122,6 +125,11 @@ fn play(steps: [Step]) {
         tab.press("l")
         model.look()
       }
+      :start_over(agrees) => if model.has_choices() {
+        tab.click("Start over")
+        tab.click(if agrees { "Sweep it away" } else { "Keep going" })
+        if agrees { model = Model { pace: model.pace, can_earn_flower: false } }
+      }
       :set_pace(pace, is_in_another_tab) => {
         if is_in_another_tab {
           tab.store(:local, "kolam.pace", paces[pace].saved)
@@ -151,6 +159,7 @@ fn play(steps: [Step]) {
 
     expect gaps.filter_map(((x, y)) => tab.attribute(gap(x, y), "data-state")) == model.states
     expect tab.is_enabled("Undo") == not model.earlier.is_empty()
+    expect tab.is_enabled("Start over") == model.has_choices()
     expect (tab.count(css(".board .shown")) == 0) == (model.seconds_left == 0)
     expect (tab.count(css(".board .shown:not(.fading)")) == 1) == (model.seconds_left is none)
     expect_paces(tab, model)
@@ -172,4 +181,8 @@ test "the answer that was acted out doesn't stay on the board for the next patte
 
 test "a pace that's changed in another tab waits for the next fade" {
   play([:cross_the_rest, :set_pace(1, true), :pause, :hand_in])
+}
+
+test "the fade after starting over goes at the pace that was waiting" {
+  play([:cross_the_rest, :set_pace(1, false), :start_over(true), :pause, :press(0), :pause])
 }

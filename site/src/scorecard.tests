@@ -1,6 +1,7 @@
 import test_tabs { BrowserTab, css, open_tab, wait }
 import ./learner {
-  Way, crosses, fill, gap, hand_in, main_button, open_lesson, path, row, rows, solve, untried,
+  Way, crosses, fill, gap, hand_in, main_button, open_lesson, path, row, rows, solve, start_over,
+  untried,
 }
 
 with test_tabs
@@ -126,7 +127,7 @@ test "the learner is told when a try can't be saved, and mending still doesn't r
 
 type OneOrTwo = Int where 1 <= it <= 2
 type Answer = turned | mirrored | one_off
-type Step = follow_link(pattern: OneOrTwo) | hand_in(Answer) | reload
+type Step = follow_link(pattern: OneOrTwo) | hand_in(Answer) | start_over | reload
 type Turns = List<(OneOrTwo, Step)> where it.size <= 6
 
 // Hands in lesson 2's kolam, mending it first if need be. Returns what the page made of it.
@@ -164,6 +165,9 @@ test "each pattern counts as it was first handed in, whatever is done in two tab
         if tab.is_visible("The kolam is complete.") { tab.reload() }
         grade = answer_with(tab, answer)
         _ = first_tries.get_or_insert(on_board[number - 1], grade)
+      }
+      :start_over => if tab.is_visible("Start over") and tab.is_enabled("Start over") {
+        start_over(tab)
       }
       :reload => tab.reload()
     }
