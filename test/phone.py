@@ -33,6 +33,23 @@ class Diamonds(unittest.TestCase):
         self.assertGreaterEqual(min(float(it.removesuffix("px")) for pair in sides for it in pair), 10)
 
 
+class Tools(unittest.TestCase):
+    def test_they_fit_and_each_label_stays_on_one_line(self):
+        open_on_phone(11)
+        self.assertEqual(tab.run("return document.documentElement.scrollWidth"), 390)
+        tools = tab.run("""
+          return [...document.querySelectorAll('.tools button')].map(it => {
+            const label = document.createRange()
+            label.selectNode([...it.childNodes].find(node => node instanceof Text && node.data))
+            return [`${label}`, label.getClientRects().length, label.getBoundingClientRect().right,
+                    it.getBoundingClientRect().right]
+          })""")
+        self.assertEqual([(label, lines) for label, lines, _, _ in tools],
+                         [("Look again", 1), ("Undo", 1), ("Cross the rest", 1), ("Start over", 1)])
+        for _, _, label_end, button_end in tools:
+            self.assertTrue(label_end < button_end <= 390)
+
+
 class Record(unittest.TestCase):
     def test_each_kind_of_try_has_its_own_shape(self):
         open_on_phone(1)
@@ -51,7 +68,8 @@ class Record(unittest.TestCase):
         self.assertEqual(tab.run("return document.documentElement.scrollWidth"), 390)
         self.assertLessEqual(max(each(".record *", "it.getBoundingClientRect().right")), 390)
 
-        for button in ["Cross the rest", "Draw the line", "Practice", "Sweep it away"]:
+        for button in ["Cross the rest", "Start over", "Sweep it away",
+                       "Cross the rest", "Draw the line", "Practice", "Sweep it away"]:
             tab.click(button)
         self.assertEqual(each(".record dl > :nth-child(2) [role=img]", "it.ariaLabel"),
                          4 * ["right"] + ["slipped"])

@@ -135,7 +135,8 @@ class Fading(unittest.TestCase):
               for (const it of shown.getAnimations()) it.currentTime = {ms}
               return getComputedStyle(shown).opacity"""))
 
-        ways_back = [["Look again"], ["New pattern", "Sweep it away"], ["1. Mirror", "Sweep it away"]]
+        ways_back = [["Look again"], ["Start over", "Sweep it away"],
+                     ["New pattern", "Sweep it away"], ["1. Mirror", "Sweep it away"]]
         for pace, time in PACES.items():
             self.begin(pace)
 
