@@ -14,7 +14,7 @@ import ./progress
 import ./round { Round }
 import ./scorecard { Scorecard }
 
-// Starting the same pattern over would hide a second look, so every round comes from the dealer.
+// A new round on the same pattern would hide a second look, so every round comes from the dealer.
 claim before Round.new(from) {
   dealer.opening_round returned from
     or dealer.waiting_round returned some(from)
@@ -32,6 +32,10 @@ claim before Round.new(from) {
 claim before game.start(_) {
   game.is_solved or game.attempt.choices.is_empty() or dialog.confirm returned true
 }
+
+// Starting over never deals, and only takes the learner's choices once they've agreed.
+claim never uses game.start except [game.open_lesson, game.new_pattern, game.start_practice]
+claim before Round.start_over(_) { dialog.confirm returned true }
 
 view Page() {
   var is_helping = false

@@ -136,6 +136,9 @@ pub action start_practice(except: Symmetry? = none) {
 pub action start_over() {
   skip if running
 
+  // It saves nothing itself, so it's no try and leaves the doorstep alone.
+  claim never uses Storage
+
   if not await agrees_to_sweep() { return }
   @round.start_over()
   @times_started_over += 1

@@ -210,6 +210,17 @@ pub fn Round.mend(edit self) {
 
 // There has to be a choice to sweep away, and a line that's being drawn is seen to its end.
 pub fn Round.can_start_over(self) -> Bool {
+  claim if @stage == :filling {
+    result == any gap: Point { @attempt.choices.has(gap) }
+  }
+
+  claim if @stage == :drawing { not result }
+  claim if @stage == :marked {
+    result == any gap: Point {
+      @attempt.puzzle.hides(gap) and not is_right_at(@attempt, gap)
+    }
+  }
+
   match @stage {
     :filling => not @attempt.choices.is_empty()
     :drawing => false
@@ -219,6 +230,16 @@ pub fn Round.can_start_over(self) -> Bool {
 
 // Opens every gap again. Unlike a new round, this remembers that the pattern has been seen.
 pub fn Round.start_over(edit self) {
+  claim if old @can_start_over() {
+    @attempt.choices.is_empty() and not @can_undo() and @stage == :filling and @sight == :clear
+  } else {
+    identical(self, old self)
+  }
+
+  // It never takes a finished kolam back, and is never a way to look again for free.
+  claim @finished() == old @finished()
+  claim if @is_unaided { identical(self, old self) }
+
   if @can_start_over() { @go_again(Map()) }
 }
 
