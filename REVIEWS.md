@@ -63,3 +63,52 @@ I saw each of these. README.md allows them, or doesn't say.
    and "Sweep it away". The first tab still shows the three choices, but a reload loses them.
 6. **Should the page say when it can't read a save?** With the doorstep's and the record's text cut
    short by hand, it shows both as empty, and says nothing. The old text is kept under another key.
+
+## 2027-01-09, at ac00a49
+
+A second look at the same code, in Chromium, at what the review above left out.
+
+- **A long session.** I played 3,221 random steps in one tab, beside a separate model. The record,
+  the flowers and practice's picks always agreed with it, over 538 tries and 368 picks, and the page
+  never panicked.
+- **Upgrading.** I built the first release and the last one without a record, played in each, and
+  then loaded today's over their saves, with an old tab still open. The choices and the doorstep
+  came through. Sixty links gave the same kolams in the first release as today.
+- **Saving.** I tried full storage, quitting and killing the browser, Back and Forward after playing
+  elsewhere, and two tabs whose versions of a kolam meet.
+- **The rest.** I tried fast taps, held keys, keys with nothing in focus, a frozen tab and printing
+  during a fade, phones on their sides, and a slow processor with a record of 5,000 tries.
+
+I found one more bug. Each case starts with nothing saved.
+
+### Bugs
+
+**3. One tab's choices are lost if another tab passes through the same ones.**
+
+- Input: open `/?lesson=11&pattern=5` in tabs A and B. In A, press "Cross the rest". In B, press
+  "Cross the rest" and then "Undo". Reload A.
+- Right answer: A's 42 choices are still saved, on the board or as "One in progress". README.md says
+  "If two tabs go on from the same kolam, both versions are kept", and that a kolam is saved until
+  it's finished or the learner agrees to sweep it away. Unlike in question 5, nothing was swept.
+- What it did: A says "42 of 42 gaps left", and no tile says "One in progress". There was no
+  question and no warning.
+- It doesn't need Undo. At `/?lesson=7&pattern=42`, press the first gap once in A, for a cross, and
+  twice in B, for a turn. After a reload A has B's turn, and its own version is gone. If B makes the
+  same turn by a right-click, both versions are kept.
+
+### For the owner to decide
+
+I saw each of these. README.md allows them, or doesn't say.
+
+7. **Should going back to one unfinished kolam cost the other?** Press "Cross the rest" at `/`. Open
+   a friend's link, `/?lesson=7&pattern=42`, and choose a gap. Now `/` opens the friend's kolam, and
+   lesson 1's tile says "One in progress". Pressing the tile asks to sweep the friend's away, and
+   then it's gone. Both were saved, but the page has no way to set one aside for the other.
+8. **Should "Draw the line" bring the board into view?** On a small phone on its side, 667 by 331,
+   scroll just far enough to press it at `/?lesson=11&pattern=5`. The page says "Follow the line as
+   it goes round the dots…", but the whole line is drawn above the screen's edge. At 640 by 400,
+   as when a laptop is zoomed to 200%, only the bottom quarter of the board is in view.
+9. **Should a finished kolam outlast a crash?** Finish one lesson, and hand in another rightly about
+   ten seconds later. Kill the browser 15 seconds after that. The second kolam, its flower, its try
+   and its choices are all gone, with no warning. Quitting in the usual way, even while the line
+   draws, loses nothing. README.md says that a try "is saved at once", and doesn't list this limit.
