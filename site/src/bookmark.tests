@@ -1,5 +1,7 @@
 import test_tabs { BrowserTab, css, open_tab, wait }
-import ./learner { Way, caption, crosses, fill, gap, hand_in, open_lesson, path, start_over, tile }
+import ./learner {
+  Way, caption, crosses, fill, gap, hand_in, hidden_gaps, open_lesson, path, start_over, tile,
+}
 
 with test_tabs
 
@@ -107,6 +109,40 @@ test "a tab that was left open doesn't save over the work that was done in anoth
   hand_in(idle)
   idle.reload()
   expect idle.is_visible("Lesson 1 of 12") and idle.is_visible("Every gap is filled.")
+}
+
+fn waiting_tiles(tab: BrowserTab) -> List<Text> {
+  tab.texts(css(".tile small:has(+ .muted)")).map(label => label.cut('.').0)
+}
+
+test "a tab keeps its choices when another makes the same ones and takes them back" {
+  (a, b) = (open_lesson(11, pattern: 5), open_lesson(11, pattern: 5))
+  a.click("Cross the rest")
+  b.click("Cross the rest")
+  b.click("Undo")
+  a.reload()
+  expect waiting_tiles(a) == ["11"]
+  a.click(tile(11))
+  expect a.is_visible("Every gap is filled.")
+}
+
+test "two versions that were alike are both kept, and going on from one leaves no copies" {
+  (a, b) = (open_lesson(7, pattern: 42), open_lesson(7, pattern: 42))
+  gaps_of_7 = hidden_gaps(a).map(((x, y)) => gap(x, y))
+  for tab in [a, b, b] { tab.click(gaps_of_7[0]) }
+  for tab in [a, b] { tab.close() }
+
+  later = open_tab("/")
+  expect later.attribute(gaps_of_7[0], "data-state") == "turn" and waiting_tiles(later) == ["7"]
+  later.click(tile(7))
+  later.click("Sweep it away")
+  expect later.attribute(gaps_of_7[0], "data-state") == "cross"
+  for next in gaps_of_7[1..3] {
+    later.click(next)
+    later.reload()
+  }
+
+  expect later.is_visible("11 of 14 gaps left") and waiting_tiles(later) == []
 }
 
 test "a tile says that it has work waiting, until that's taken up" {
