@@ -9,6 +9,13 @@ pub fn gap(x: Int, y: Int) -> Text { css("#gap_{x}_{y}") }
 
 pub fn tile(lesson: Int) -> Text { css("nav li:nth-child({lesson}) button") }
 
+// The lessons whose tiles say "One in progress".
+pub fn waiting_tiles(tab: BrowserTab) -> List<Int> {
+  tab.texts(css(".tile small:has(+ .muted)")).map(label => {
+    label.cut('.').0.to_int() else panic("{label} has no number")
+  })
+}
+
 pub fn path(tab: BrowserTab, selector: Str) -> Text {
   tab.attribute(css(".board {selector}"), "d") else panic("{selector} has no path")
 }
