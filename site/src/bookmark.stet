@@ -12,6 +12,9 @@ pub data Bookmark {
   // The choices can't show this by themselves, since they may all have been taken back.
   is_begun: Bool = false,
   is_practice: Bool = false,
+
+  // The shelf numbers each change that it saves, since two tabs' versions may be alike in all else.
+  version: Int = 0,
 }
 
 pub Bookmark is Json

@@ -55,14 +55,22 @@ live bookmark = @round.bookmark()
 // This round as it stands on the shelf. It's the only bookmark that this tab may take down.
 var shelved = progress.bookmark_of(@round.pattern)
 
+// The round when it was last opened or saved. Until it changes, it's still the same version.
+var settled = @bookmark
+
 task keep_bookmark {
   restart on @bookmark
 
   // After only a look at a friend's link, the next visit still opens the learner's own kolam.
   is_only_looking = @attempt.choices.is_empty() and dealer.linked_pattern() == @pattern
   if is_only_looking and @shelved is none { return }
-  progress.replace_bookmark(@shelved, @bookmark)
-  @shelved = @bookmark
+  if @bookmark == @settled and @shelved is not none {
+    progress.replace_bookmark(@shelved, @shelved)
+    return
+  }
+
+  @shelved = progress.save_version(@shelved, @bookmark)
+  @settled = @bookmark
 }
 
 pub fn has_work_waiting(lesson: Lesson) -> Bool {
@@ -164,8 +172,9 @@ fn agrees_to_sweep() -> Bool {
 fn start(from: Bookmark) {
   dealer.forget_link()
   @round = Round(from)
-  progress.replace_bookmark(@shelved, none)
+  progress.replace_bookmark(@shelved, copy from)
   @shelved = from
+  @settled = @bookmark
   present_round()
 }
 

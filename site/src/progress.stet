@@ -28,6 +28,15 @@ pub fn replace_bookmark(before: Bookmark?, after: Bookmark?) {
   @saved_shelf.change(it => it.replace(before, after))
 }
 
+// Saves a round that has changed as a new version, and returns that.
+pub fn save_version(before: Bookmark?, changed: Bookmark?) -> Bookmark? {
+  @saved_shelf.change(it => {
+    after = if changed is some(bookmark) { some(it.new_version(bookmark)) } else { none }
+    it.replace(before, after)
+    after
+  })
+}
+
 pub fn bookmark_of(pattern: Pattern) -> Bookmark? {
   @bookmarks.last_where(saved => saved.pattern == pattern)
 }

@@ -68,6 +68,18 @@ test "an old unfinished kolam outlasts a link, and doesn't come back once it's s
   expect tab.is_visible("24 of 24 gaps left") and tab.count(css(".tile .muted")) == 0
 }
 
+test "old versions of one kolam have no numbers, and going on from one keeps the other" {
+  tab = visit_with(
+    "kolam.shelf",
+    `{"bookmarks":[{"pattern":{"lesson":7,"seed":42},"choices":[[{"x":1,"y":0},"turn"]],"is_begun":true,"is_practice":true},{"pattern":{"lesson":7,"seed":42},"choices":[[{"x":1,"y":0},"cross"]],"is_begun":true,"is_practice":true}]}`,
+  )
+  for _ in 0..2 { tab.click(gap(1, 0)) }
+  tab.click("Lesson 7: Half turn, one in progress")
+  tab.click("Sweep it away")
+  expect tab.attribute(gap(1, 0), "data-state") == "turn" and tab.count(css(".tile .muted")) == 0
+  expect tab.is_visible("Practice, from lesson 7")
+}
+
 test "the twelfth kolam finishes the doorstep, and the next visit starts again from the first" {
   eleven = List.filled_by(11, i => "[{i + 1},\{\"seed\":0,\"has_flower\":false\}]").join(",")
   tab = visit_with("kolam.doorstep", "\{\"finished\":[{eleven}]\}")

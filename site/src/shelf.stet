@@ -4,11 +4,21 @@ import json { Json }
 import ./bookmark { Bookmark }
 
 // The round that was played last is at the end.
-pub type Shelf { pub readonly bookmarks: List<Bookmark> }
+pub type Shelf { pub readonly bookmarks: List<Bookmark>, versions_made: Int = 0 }
+  claim every method { @versions_made >= old @versions_made }
 
 pub Shelf is Json
 
 pub fn Shelf.new(bookmarks: [Bookmark] = []) -> Shelf { Shelf { bookmarks } }
+
+// No number is given twice, so a tab that names its own version never names one that's only alike.
+pub fn Shelf.new_version(edit self, bookmark: Bookmark) -> Bookmark {
+  claim result == Bookmark { ..bookmark, version: @versions_made }
+  claim @versions_made > old @versions_made and identical(@bookmarks, old @bookmarks)
+
+  @versions_made += 1
+  Bookmark { ..bookmark, version: @versions_made }
+}
 
 // Takes down the bookmark that a tab last saved, and puts up its new one. If two tabs have gone on
 // from the same bookmark, the second finds it gone, and both of their versions are kept.
