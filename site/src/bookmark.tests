@@ -1,5 +1,8 @@
 import test_tabs { css, open_tab, wait }
-import ./learner { fill, gap, hand_in, hidden_gaps, open_lesson, path, tile, waiting_tiles }
+import ./learner {
+  caption, fill, gap, hand_in, hidden_gaps, open_lesson, path, row, solve, start_over, tile,
+  waiting_tiles,
+}
 
 with test_tabs
 
@@ -137,6 +140,78 @@ test "two versions that were alike are both kept, and going on from one leaves n
   }
 
   expect later.is_visible("11 of 14 gaps left") and waiting_tiles(later) == []
+}
+
+test "a practice round that was started over outlasts another tab's reload, and then its play" {
+  b = open_lesson(7, pattern: 42)
+  b.click(gap(1, 0))
+  a = open_lesson(1)
+  a.click("Practice")
+  shown = path(a, ".shown")
+  a.click(gap(1, 0))
+  start_over(a)
+  for tab in [b, a] { tab.reload() }
+  expect caption(a) == "Practice, from lesson 1" and a.is_visible("5 of 5 gaps left")
+  expect path(a, ".shown") == shown
+
+  b.click(gap(2, 1))
+  a.reload()
+  expect caption(a) == "Lesson 7 of 12" and a.is_visible("12 of 14 gaps left")
+  expect waiting_tiles(a) == [1]
+  a.click(tile(1))
+  a.click("Sweep it away")
+  expect caption(a) == "Practice, from lesson 1" and path(a, ".shown") == shown
+
+  a.click(tile(3))
+  expect not a.is_visible("Sweep this kolam away?") and caption(a) == "Lesson 3 of 12"
+  expect waiting_tiles(a) == []
+}
+
+test "a kolam that was emptied can't earn a flower again because another was played" {
+  a = open_lesson(2)
+  if each(false, true) {
+    _ = fill(a, :half_turn)
+    start_over(a)
+  } else {
+    a.click(gap(1, 0))
+    a.click("Undo")
+  }
+
+  b = open_lesson(1)
+  b.click(gap(1, 0))
+  (tab, is_by_tile) = each((a, false), (b, true))
+  if is_by_tile {
+    tab.click(tile(2))
+    tab.click("Sweep it away")
+  } else {
+    tab.reload()
+  }
+
+  solve(tab)
+  expect tab.count(css(".flower")) == 0 and row(tab, :half_turn) == "helped"
+}
+
+test "opening the link of a kolam in progress doesn't make it the one that was played last" {
+  tab = open_lesson(7, pattern: 42)
+  tab.click(gap(1, 0))
+  tab.visit("/?lesson=1&pattern=1")
+  if each(false, true) { tab.click("New pattern") } else { tab.click(gap(1, 0)) }
+  shown = path(tab, ".shown")
+  tab.visit("/?lesson=7&pattern=42")
+  tab.visit("/")
+  expect caption(tab) == "Lesson 1 of 12" and path(tab, ".shown") == shown
+}
+
+test "a kolam isn't in progress until a gap is chosen, even if it's on its tile" {
+  tab = open_lesson(2)
+  solve(tab)
+  for address in ["/?lesson=2&pattern=1", "/?lesson=2&pattern=11", "/?lesson=3&pattern=1", "/"] {
+    tab.visit(address)
+    tab.reload()
+    expect waiting_tiles(open_lesson(12)) == []
+  }
+
+  expect caption(tab) == "Lesson 1 of 12"
 }
 
 test "a tile says that it has work waiting, until that's taken up" {
