@@ -27,14 +27,16 @@ pub fn Shelf.replace(edit self, before: Bookmark?, after: Bookmark?) {
 
   // No other work is lost, and nothing piles up that's out of date or has no work in it.
   claim every saved in old @bookmarks {
-    if saved != before and not saved.choices.is_empty() { @bookmarks.has(saved) }
+    if saved != before and was_chosen_in(saved) { @bookmarks.has(saved) }
   }
 
   claim every saved in @bookmarks {
-    saved == after
-      or (old @bookmarks.has(saved) and saved != before and not saved.choices.is_empty())
+    saved == after or (old @bookmarks.has(saved) and saved != before and was_chosen_in(saved))
   }
 
   @bookmarks.retain(saved => saved != before and saved != after and not saved.choices.is_empty())
   if after is some(newest) { @bookmarks.push(newest) }
 }
+
+// The first release didn't save is_begun.
+spec fn was_chosen_in(saved: Bookmark) -> Bool { saved.is_begun or saved.choices.size > 0 }

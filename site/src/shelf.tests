@@ -32,7 +32,7 @@ fn work_on(tab: BrowserTab) -> Work {
 }
 
 // Two versions may look alike, so each has a number. A pattern that was dealt has no link.
-data Version { number: Int, link: Text?, work: Work, is_begun: Bool }
+data Version { number: Int, link: Text?, work: Work, is_begun: Bool = false }
 
 fn Version.lesson(self) -> Int {
   @work.title.words().list().filter_map(word => word.to_int())[0]
@@ -46,8 +46,7 @@ data Player { tab: BrowserTab, board: Version? = none }
 
 fn Model.version_on(edit self, tab: BrowserTab, link: Text?) -> Version {
   @versions_made += 1
-  work = work_on(tab)
-  Version { number: @versions_made, link, work, is_begun: work.chosen != "" }
+  Version { number: @versions_made, link, work: work_on(tab) }
 }
 
 // A step may use up the version that's on its own board, and no other that has been begun.
@@ -76,9 +75,8 @@ fn Model.arrive(edit self, edit player: Player) {
   address = player.tab.address()
   link: Text? = if address.contains("lesson") { address } else { none }
   player.board = @saved.last_where(version => link is none or version.link == link)
-  if copy player.board is some(version) {
+  if player.board is some(version) {
     expect work_on(player.tab) == version.work
-    @replace_board(edit player, version)
   } else if link is none {
     @deal(edit player)
   } else {
@@ -90,7 +88,7 @@ fn Model.arrive(edit self, edit player: Player) {
 // The learner has just tried to change their choices.
 fn Model.go_on(edit self, edit player: Player) {
   before = copy player.board else return
-  after = @version_on(player.tab, before.link)
+  after = Version { ..@version_on(player.tab, before.link), is_begun: true }
   if after.work != before.work { @replace_board(edit player, after) }
 }
 
@@ -205,6 +203,12 @@ test "practice in one tab leaves another's work in the same lesson, practice or 
 test "a version outlasts whatever another tab does with one that's alike" {
   last = each(Step.press(0), :undo, :solve, :start_over, :new_pattern, :press_tile(1))
   play([(1, :press(0)), (2, :press(0)), (2, last)])
+}
+
+test "a kolam that was emptied outlasts whatever is done in another tab" {
+  emptying = each(Step.undo, :start_over)
+  last = each(Step.press(0), :solve, :new_pattern, :visit_again)
+  play([(2, :follow_link(2, 1)), (1, :press(0)), (1, emptying), (2, last)])
 }
 
 test "a version that two tabs show is replaced or swept away by either" {
