@@ -18,3 +18,6 @@ pub data Bookmark {
 }
 
 pub Bookmark is Json
+
+// A kolam is unfinished work from its first choice on, even if its board has been emptied since.
+pub fn Bookmark.is_in_progress(self) -> Bool { @is_begun or not @choices.is_empty() }

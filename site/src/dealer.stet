@@ -14,13 +14,14 @@ pub fn opening_round() -> Bookmark {
       else Bookmark { pattern: any_pattern(progress.doorstep.first_unfinished() else 1) }
   }
 
+  // An answer that's on its tile counts as a look. That isn't saved unless a gap is chosen.
   Bookmark { ..found, is_begun: found.is_begun or progress.is_on_doorstep(found.pattern) }
 }
 
 // The work that a link or another tab has left waiting in a lesson, apart from what's on the board.
 pub fn waiting_round(lesson: Lesson, on_board: Bookmark?) -> Bookmark? {
   progress.bookmarks.last_where(saved => {
-    saved.pattern.lesson == lesson and saved != on_board and not saved.choices.is_empty()
+    saved.pattern.lesson == lesson and saved != on_board and saved.is_in_progress()
   })
 }
 

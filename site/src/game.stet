@@ -61,14 +61,9 @@ var settled = @bookmark
 task keep_bookmark {
   restart on @bookmark
 
-  // After only a look at a friend's link, the next visit still opens the learner's own kolam.
-  is_only_looking = @attempt.choices.is_empty() and dealer.linked_pattern() == @pattern
-  if is_only_looking and @shelved is none { return }
-  if @bookmark == @settled and @shelved is not none {
-    progress.replace_bookmark(@shelved, @shelved)
-    return
-  }
-
+  // Opening a kolam isn't playing it, so that only saves a deal that a reload couldn't find again.
+  can_be_found = @shelved is not none or dealer.linked_pattern() is not none
+  if @bookmark == @settled and can_be_found { return }
   @shelved = progress.save_version(@shelved, @bookmark)
   @settled = @bookmark
 }

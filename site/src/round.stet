@@ -54,6 +54,10 @@ pub type Round {
     }
   }
 
+  // Once a gap has been chosen, the round is begun for good, however its board is emptied.
+  claim @is_begun() or @attempt.choices.is_empty()
+  claim every method { @is_begun() or not old @is_begun() }
+
   // What has been handed in can't be changed without a second try.
   claim every method {
     if old @stage != :filling and @stage != :filling { identical(@attempt, old @attempt) }
@@ -87,19 +91,22 @@ pub fn Round.new(from: Bookmark) -> Round {
     pattern: from.pattern,
     is_practice: from.is_practice,
     attempt: Attempt(from.pattern.puzzle(), choices: from.choices),
-    is_unaided: from.choices.is_empty() and not from.is_begun,
+    is_unaided: not from.is_in_progress(),
   }
 }
+
+fn Round.is_begun(self) -> Bool { @sight != :clear or not @is_unaided }
 
 // What's saved for the next visit, until the kolam is finished.
 pub fn Round.bookmark(self) -> Bookmark? {
   claim (result is none) == (@finished() is not none)
+  claim if result is some(saved) { saved.is_in_progress() == @is_begun() }
 
   if @finished() is not none { return none }
   Bookmark {
     pattern: @pattern,
     choices: @attempt.choices,
-    is_begun: @sight != :clear or not @is_unaided,
+    is_begun: @is_begun(),
     is_practice: @is_practice,
   }
 }

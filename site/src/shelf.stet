@@ -34,7 +34,7 @@ pub fn Shelf.replace(edit self, before: Bookmark?, after: Bookmark?) {
     saved == after or (old @bookmarks.has(saved) and saved != before and was_chosen_in(saved))
   }
 
-  @bookmarks.retain(saved => saved != before and saved != after and not saved.choices.is_empty())
+  @bookmarks.retain(saved => saved != before and saved != after and saved.is_in_progress())
   if after is some(newest) { @bookmarks.push(newest) }
 }
 
