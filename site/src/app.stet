@@ -6,9 +6,11 @@ import ./brief { Brief }
 import ./controls { Controls }
 import ./gallery { Gallery }
 import ./dealer
+import ./doorstep { Doorstep }
 import ./game
 import ./help { Help }
 import ./keys
+import ./lessons { Pattern }
 import ./outcome { Drawing, Outcome }
 import ./progress
 import ./round { Round }
@@ -26,6 +28,11 @@ claim before Round.new(from) {
   from.is_begun
     or not from.choices.is_empty()
     or progress.is_on_doorstep(from.pattern) returned false
+}
+
+// A flower is only given at a pattern's first hand-in.
+claim before Doorstep.add(_, lesson, kolam) {
+  not kolam.has_flower or progress.has_tried(Pattern { lesson, seed: kolam.seed }) returned false
 }
 
 // A round only leaves the board if it had no work to lose, or the learner agreed to lose it.

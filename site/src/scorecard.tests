@@ -164,6 +164,7 @@ test "each pattern counts as it was first handed in, whatever is done in two tab
       :hand_in(answer) => {
         if tab.is_visible("The kolam is complete.") { tab.reload() }
         grade = answer_with(tab, answer)
+        if first_tries.has(on_board[number - 1]) { expect grade != "right" }
         _ = first_tries.get_or_insert(on_board[number - 1], grade)
       }
       :start_over => if tab.is_visible("Start over") and tab.is_enabled("Start over") {
