@@ -88,8 +88,7 @@ pub fn finish() {
   if @stage != :filling { return }
   @doorstep_before_drawing = progress.doorstep
   @record_before_drawing = progress.record
-  @round.hand_in()
-  progress.save_hand_in(@round)
+  @round = progress.take_in(@round)
   if Window.matches_media("(prefers-reduced-motion)") { end_drawing() }
 }
 

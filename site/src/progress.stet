@@ -49,9 +49,17 @@ pub fn is_on_doorstep(pattern: Pattern) -> Bool {
 
 pub fn has_tried(pattern: Pattern) -> Bool { @record.has_tried(pattern) }
 
+// The flower is decided by what's saved at this moment, since another tab may have added to it.
+pub fn take_in(take round: Round) -> Round {
+  if round.stage != :filling { return round }
+  round.hand_in(has_tried(round.pattern))
+  save_hand_in(round)
+  round
+}
+
 // This takes the round itself, so that no caller can keep a wrong kolam or award a flower. The
 // try goes first, or a first record would take this kolam for an old one.
-pub fn save_hand_in(round: Round) {
+fn save_hand_in(round: Round) {
   handed_in = round.graded() else return
   @saved_record.change(it => it.add(handed_in))
   kolam = round.finished() else return

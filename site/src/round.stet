@@ -39,12 +39,14 @@ pub type Round {
     @attempt.choices.is_empty() and not @history.can_undo()
   }
 
-  // The flower is lost by a second look or a second try, by nothing else, and for good.
+  // The flower is lost for good by a second look or a second try. Otherwise it can only be lost at
+  // the hand-in, which says when.
   claim every method {
     @is_unaided
-      == (old @is_unaided
-        and not looks_again(old @sight, @sight)
-        and not tries_again(old @stage, @stage))
+        == (old @is_unaided
+          and not looks_again(old @sight, @sight)
+          and not tries_again(old @stage, @stage))
+      or (hands_in(old @stage, @stage) and not @is_unaided)
   }
 
   // The portion only starts to fade at a choice, and never goes without fading first.
@@ -70,6 +72,8 @@ spec fn looks_again(before: Sight, after: Sight) -> Bool {
 spec fn tries_again(before: Stage, after: Stage) -> Bool {
   before != :filling and after == :filling
 }
+
+spec fn hands_in(before: Stage, after: Stage) -> Bool { before == :filling and after != :filling }
 
 spec fn is_full(attempt: Attempt) -> Bool {
   every gap: Point {
@@ -171,11 +175,15 @@ pub fn Round.look_again(edit self) {
   @is_unaided = false
 }
 
-pub fn Round.hand_in(edit self) {
+// A round can't tell by itself whether its answer was given away outside it.
+pub fn Round.hand_in(edit self, is_given_away: Bool) {
   claim if is_full(@attempt) { @stage != :filling }
   claim identical(@attempt, old @attempt)
+  claim @is_unaided == (old @is_unaided and not (is_given_away and hands_in(old @stage, @stage)))
 
-  if @stage == :filling and @attempt.open_gaps().is_empty() { @stage = :drawing }
+  if @stage != :filling or not @attempt.open_gaps().is_empty() { return }
+  @stage = :drawing
+  if is_given_away { @is_unaided = false }
 }
 
 pub fn Round.end_drawing(edit self) {
