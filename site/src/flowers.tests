@@ -1,11 +1,17 @@
 // What costs the flower from outside a round: an earlier hand-in, and an answer that's on its tile.
-import test_tabs { BrowserTab, css, open_blank_tab }
+import test_tabs { BrowserTab, css, open_blank_tab, wait }
 import ./learner { Way, fill, hand_in, main_button, open_lesson, row, solve, start_over, tile }
 
 with test_tabs
 
 fn expect_no_flower(tab: BrowserTab) {
   expect tab.is_visible("The kolam is complete.") and tab.count(css(".flower")) == 0
+}
+
+fn finish_with_a_second_look(tab: BrowserTab) {
+  _ = fill(tab, :half_turn)
+  tab.click("Look again")
+  hand_in(tab)
 }
 
 test "a pattern that was handed in wrong earns no flower when its link starts it afresh" {
@@ -37,9 +43,7 @@ test "a pattern from an old doorstep earns no flower, even after another has tak
   tab = open_blank_tab()
   tab.store(:local, "kolam.doorstep", `{"finished":[[2,{"seed":1,"has_flower":false}]]}`)
   tab.visit("/?lesson=2&pattern=2")
-  _ = fill(tab, :half_turn)
-  tab.click("Look again")
-  hand_in(tab)
+  finish_with_a_second_look(tab)
   tab.visit("/?lesson=2&pattern=1")
   solve(tab)
   expect_no_flower(tab)
@@ -65,4 +69,38 @@ test "a wrong hand-in of the same kolam under another number doesn't cost the fl
   hand_in(b)
   solve(a)
   expect a.count(css(".flower")) == 2 and row(a, :half_turn) == "mixed up, right"
+}
+
+test "a kolam that reaches its tile after it was opened earns no flower" {
+  a = open_lesson(2)
+  if each(false, true) {
+    finish_with_a_second_look(open_lesson(2, pattern: 11))
+  } else {
+    a.visit("/?lesson=2&pattern=11")
+    finish_with_a_second_look(a)
+    a.back()
+  }
+
+  solve(a)
+  expect_no_flower(a)
+  expect row(a, :half_turn) == "helped, helped"
+}
+
+test "a kolam that has left its tile earns a flower only if it wasn't there when it was opened" {
+  before = open_lesson(2)
+  finish_with_a_second_look(open_lesson(2, pattern: 11))
+  meanwhile = open_lesson(2)
+  finish_with_a_second_look(open_lesson(2, pattern: 2))
+  (tab, grade) = each((before, "right"), (meanwhile, "helped"))
+  solve(tab)
+  expect row(tab, :half_turn) == "helped, helped, {grade}"
+}
+
+test "a look in another tab doesn't cost the flower" {
+  tab = open_lesson(2)
+  _ = fill(tab, :half_turn)
+  wait(40s)
+  expect open_lesson(2).count(css(".board .shown:not(.fading)")) == 1
+  hand_in(tab)
+  expect tab.count(css(".flower")) == 2
 }
