@@ -13,6 +13,7 @@ import ./keys
 import ./lessons { Pattern }
 import ./outcome { Drawing, Outcome }
 import ./progress
+import ./record { Record }
 import ./round { Round }
 import ./scorecard { Scorecard }
 
@@ -30,9 +31,16 @@ claim before Round.new(from) {
     or progress.is_on_doorstep(from.pattern) returned false
 }
 
-// A flower is only given at a pattern's first hand-in.
+// A flower is only given at a pattern's first hand-in, and never for the kolam on its tile.
 claim before Doorstep.add(_, lesson, kolam) {
-  not kolam.has_flower or progress.has_tried(Pattern { lesson, seed: kolam.seed }) returned false
+  not kolam.has_flower
+    or (progress.has_tried(Pattern { lesson, seed: kolam.seed }) returned false
+      and progress.is_on_doorstep(Pattern { lesson, seed: kolam.seed }) returned false)
+}
+
+// Nor is a try "right" if it could have been copied from there.
+claim before Record.add(_, made) {
+  made.grade != :right or progress.is_on_doorstep(made.pattern) returned false
 }
 
 // A round only leaves the board if it had no work to lose, or the learner agreed to lose it.

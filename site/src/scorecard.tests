@@ -127,7 +127,15 @@ test "the learner is told when a try can't be saved, and mending still doesn't r
 
 type OneOrTwo = Int where 1 <= it <= 2
 type Answer = turned | mirrored | one_off
-type Step = follow_link(pattern: OneOrTwo) | hand_in(Answer) | start_over | reload
+
+// Patterns 1 and 11 are the same kolam.
+table Link | pattern: Int {
+  first    | 1
+  twin     | 11
+  other    | 2
+}
+
+type Step = follow_link(Link) | hand_in(Answer) | start_over | reload
 type Turns = List<(OneOrTwo, Step)> where it.size <= 6
 
 // Hands in lesson 2's kolam, mending it first if need be. Returns what the page made of it.
@@ -150,30 +158,54 @@ fn answer_with(tab: BrowserTab, answer: Answer) -> Text {
   }
 }
 
-test "each pattern counts as it was first handed in, whatever is done in two tabs" (turns: Turns) {
+fn kolam_on_tile(tab: BrowserTab) -> Text? {
+  line = css("nav li:nth-child(2) .flour")
+  if tab.count(line) == 1 { tab.attribute(line, "d") } else { none }
+}
+
+test "each pattern counts as it was first handed in, whatever is done in two tabs" (
+  second: Link,
+  turns: Turns,
+) {
   set_time_limit(5m)
-  tabs = [open_lesson(2), open_lesson(2)]
-  var on_board = [1, 1], first_tries = Map<Int, Text>()
+  tabs = [open_lesson(2), open_lesson(2, pattern: second.pattern)]
+  var on_board = [Link.first, second], first_tries = Map<Link, Text>()
+  var tiles_at_opening: List<Text?> = [none, none]
   for (number, step) in turns {
     tab = tabs[number - 1]
     match step {
-      :follow_link(pattern) => {
-        tab.visit("/?lesson=2&pattern={pattern}")
-        on_board[number - 1] = pattern
+      :follow_link(link) => {
+        tab.visit("/?lesson=2&pattern={link.pattern}")
+        on_board[number - 1] = link
+        tiles_at_opening[number - 1] = kolam_on_tile(tab)
       }
       :hand_in(answer) => {
-        if tab.is_visible("The kolam is complete.") { tab.reload() }
+        if tab.is_visible("The kolam is complete.") {
+          tab.reload()
+          tiles_at_opening[number - 1] = kolam_on_tile(tab)
+        }
+
+        copyable = [tiles_at_opening[number - 1], kolam_on_tile(tab)]
         grade = answer_with(tab, answer)
-        if first_tries.has(on_board[number - 1]) { expect grade != "right" }
+        if grade == "right" {
+          expect not first_tries.has(on_board[number - 1])
+          expect not copyable.has(path(tab, ".color"))
+        }
+
         _ = first_tries.get_or_insert(on_board[number - 1], grade)
       }
       :start_over => if tab.is_visible("Start over") and tab.is_enabled("Start over") {
         start_over(tab)
       }
-      :reload => tab.reload()
+      :reload => {
+        tab.reload()
+        tiles_at_opening[number - 1] = kolam_on_tile(tab)
+      }
     }
 
-    wanted = if first_tries.is_empty() { untried } else { first_tries.values().join(", ") }
+    grades = first_tries.values()
+    steady = if grades == List.filled(3, "right") { ", Steady" } else { "" }
+    wanted = if grades.is_empty() { untried } else { grades.join(", ") + steady }
     for either in tabs { expect row(either, :half_turn) == wanted }
   }
 }
