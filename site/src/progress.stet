@@ -52,7 +52,7 @@ pub fn has_tried(pattern: Pattern) -> Bool { @record.has_tried(pattern) }
 // The flower is decided by what's saved at this moment, since another tab may have added to it.
 pub fn take_in(take round: Round) -> Round {
   if round.stage != :filling { return round }
-  round.hand_in(has_tried(round.pattern))
+  round.hand_in(has_tried(round.pattern) or is_on_doorstep(round.pattern))
   save_hand_in(round)
   round
 }
