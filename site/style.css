@@ -50,6 +50,9 @@ h2, h3 { font-family: var(--font-heading) }
 .panel .row { --gap: 0.5rem }
 .panel .primary { width: 100%; min-height: 2.9rem; font-size: 1.05rem; font-weight: 600 }
 
+/* This keeps the room that the tools took, since a page that gets shorter may have to scroll back. */
+[data-stage="drawing"] + .panel { min-height: 32rem }
+
 /* A floor of red oxide. Its grain lies over the lines, which makes them look like powder. */
 .floor {
   position: relative;

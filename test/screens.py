@@ -12,11 +12,15 @@ import chromium
 WIDTHS = [320, 390, 600, 831, 832, 1280]
 HEIGHTS = [320, 391, 553, 844, 1400]
 
+# On this tablet, the page is only a little taller than the screen.
+SCREENS = [*itertools.product(WIDTHS, HEIGHTS), (834, 1194)]
+
 # "Draw the line" has a key, so it can be pressed from anywhere on the page.
 SCROLLS = {
     "to the top": "scrollTo(0, 0)",
     "to the button": "document.querySelector('.panel .primary').scrollIntoView({block: 'nearest'})",
     "to just show the board": "scrollBy(0, Math.ceil(box('.board').bottom - innerHeight))",
+    "to the board's top": "scrollBy(0, Math.floor(box('.board').top))",
     "to the end": "scrollTo(0, document.documentElement.scrollHeight)",
 }
 
@@ -33,16 +37,13 @@ def resize(width, height):
              width=width, height=height, deviceScaleFactor=1, mobile=False)
 
 
-def place_of(selector):
-    return tab.run(f"{BOX} return box({selector!r}).toJSON()")
-
-
-def overhang(selector):
-    """How many pixels of an element are past the screen's edge, on its worst side."""
+def measure(selector):
+    """An element's box, how far its worst side is past the screen's edge, and what has the focus."""
     return tab.run(f"""{BOX}
       const it = box({selector!r}), screen = document.documentElement
-      return Math.max(0, -it.top, -it.left,
-                      it.bottom - screen.clientHeight, it.right - screen.clientWidth)""")
+      const overhang = Math.max(0, -it.top, -it.left,
+                                it.bottom - screen.clientHeight, it.right - screen.clientWidth)
+      return {{...it.toJSON(), overhang, focused: document.activeElement.textContent}}""")
 
 
 def press(key):
@@ -54,25 +55,24 @@ def press(key):
 class Drawing(unittest.TestCase):
     def test_the_board_comes_into_view_unless_it_is_already_and_then_the_headline_does(self):
         tab.open_lesson(11)
-        for width, height, scroll in itertools.product(WIDTHS, HEIGHTS, SCROLLS):
+        for (width, height), scroll in itertools.product(SCREENS, SCROLLS):
             resize(width, height)
             press("r")
             tab.run(BOX + SCROLLS[scroll])
-            before, was_in_view = place_of(".board"), overhang(".board") == 0
+            before = measure(".board")
             press("d")
+            board = measure(".board")
             with self.subTest("drawing", width=width, height=height, scrolled=scroll):
                 # A page only scrolls by whole pixels.
-                self.assertLess(overhang(".board"), 1)
-                self.assertGreaterEqual(place_of(".board")["height"],
-                                        min(before["height"], 0.9 * height))
-                self.assertEqual(tab.run("return document.activeElement.textContent"),
-                                 "Skip to the end")
-                if was_in_view:
-                    self.assertEqual(place_of(".board"), before)
+                self.assertLess(board["overhang"], 1)
+                self.assertGreaterEqual(board["height"], min(before["height"], 0.9 * height))
+                self.assertEqual(board["focused"], "Skip to the end")
+                if before["overhang"] == 0:
+                    self.assertEqual(board, {**before, "focused": board["focused"]})
 
             tab.click("Skip to the end")
             with self.subTest("marked", width=width, height=height, scrolled=scroll):
-                self.assertLess(overhang(".outcome h3"), 1)
+                self.assertLess(measure(".outcome h3")["overhang"], 1)
             tab.click("Mend it")
 
     def test_with_reduced_motion_there_is_no_drawing_and_the_headline_is_in_view(self):
@@ -84,7 +84,7 @@ class Drawing(unittest.TestCase):
             press("r")
             tab.run(BOX + scroll)
             press("d")
-            self.assertLess(overhang(".outcome h3"), 1)
+            self.assertLess(measure(".outcome h3")["overhang"], 1)
             tab.click("Mend it")
 
     def test_the_board_keeps_its_whole_width_on_an_upright_phone(self):
@@ -93,7 +93,7 @@ class Drawing(unittest.TestCase):
         room = tab.run("return document.documentElement.clientWidth") - 24
         for key in "rd":
             press(key)
-            self.assertEqual(place_of(".board")["width"], room)
+            self.assertEqual(measure(".board")["width"], room)
 
 
 if __name__ == "__main__":

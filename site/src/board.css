@@ -5,6 +5,9 @@
   user-select: none;
 }
 
+/* The whole line has to fit on the screen. Until it's drawn, big gaps to press matter more. */
+.board:not([data-stage="filling"]) { width: min(100%, 100svh - 0.5rem); margin-inline: auto }
+
 svg { display: block; width: 100% }
 .rim { opacity: 0.13 }
 .shown { transition: opacity linear }

@@ -13,6 +13,7 @@ pub view Board() {
   live grid = game.puzzle.target.grid
 
   <div
+    id="board"
     class="board floor"
     data-stage={game.stage.name}
     class.solved={game.is_solved}

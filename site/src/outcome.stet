@@ -1,4 +1,5 @@
 // What the learner is told once they've handed their kolam in.
+import browser
 import ./feedback
 import ./gallery { Flower }
 import ./game
@@ -15,8 +16,16 @@ import ./wording
 pub view Drawing() {
   <section class="stack">
     <p>"Follow the line as it goes round the dots…"</p>
-    <button autofocus on.click={game.end_drawing()}>"Skip to the end"</button>
+    <button on.mount={present_drawing(element)} on.click={game.end_drawing()}>
+      "Skip to the end"
+    </button>
   </section>
+}
+
+// With autofocus, the page would scroll to the button, and there may only be room for the board.
+fn present_drawing(skip_button: HTMLElement) {
+  skip_button.focus(prevent_scroll: true)
+  Window.scroll_into_view("board")
 }
 
 // The heading takes the focus, so that it's read out, and a second press of a key does nothing.
