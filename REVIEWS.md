@@ -1,5 +1,8 @@
 # Reviews
 
+Nothing below is still open. Bugs 1 to 3 are fixed, questions 2, 3 and 8 became rules in README.md,
+and the owner left the rest as they are.
+
 ## 2027-01-09, at 4ab4c10
 
 I played the built site in Chromium, with real timers, and by mouse, touch and keys.
