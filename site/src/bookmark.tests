@@ -1,7 +1,7 @@
 import test_tabs { css, open_tab, wait }
 import ./learner {
-  caption, fill, gap, hand_in, hidden_gaps, open_lesson, path, row, solve, start_over, tile,
-  waiting_tiles,
+  caption, fill, gap, hand_in, hidden_gaps, open_lesson, path, row, shows_no_flower,
+  shows_one_flower, solve, start_over, tile, waiting_tiles,
 }
 
 with test_tabs
@@ -21,7 +21,7 @@ test "coming back to a half-filled kolam counts as a second look" {
   tab.reload()
   _ = fill(tab, :half_turn)
   hand_in(tab)
-  expect tab.is_visible("The kolam is complete.") and tab.count(css(".flower")) == 0
+  expect tab.is_visible("The kolam is complete.") and shows_no_flower(tab)
 }
 
 test "emptying the board before a reload doesn't make a second look into a first" {
@@ -34,7 +34,7 @@ test "emptying the board before a reload doesn't make a second look into a first
   if each(false, true) { tab.reload() }
   _ = fill(tab, :mirror)
   hand_in(tab)
-  expect tab.is_visible("The kolam is complete.") and tab.count(css(".flower")) == 0
+  expect tab.is_visible("The kolam is complete.") and shows_no_flower(tab)
 }
 
 test "a mended kolam doesn't earn its flower by being opened again from its link" {
@@ -48,12 +48,12 @@ test "a mended kolam doesn't earn its flower by being opened again from its link
   tab.reload()
   _ = fill(tab, :half_turn)
   hand_in(tab)
-  expect tab.is_visible("The kolam is complete.") and tab.count(css(".flower")) == 0
+  expect tab.is_visible("The kolam is complete.") and shows_no_flower(tab)
 
   tab.visit("/?lesson=2&pattern=2")
   _ = fill(tab, :half_turn)
   hand_in(tab)
-  expect tab.count(css(".flower")) == 2
+  expect shows_one_flower(tab)
 }
 
 test "a reload before the first choice keeps the pattern, and the chance of a flower" {
@@ -63,7 +63,7 @@ test "a reload before the first choice keeps the pattern, and the chance of a fl
   expect path(tab, ".shown") == shown
   _ = fill(tab, :mirror)
   hand_in(tab)
-  expect tab.count(css(".flower")) == 2
+  expect shows_one_flower(tab)
 }
 
 test "after a kolam is finished, the next visit opens the next lesson" {
@@ -188,7 +188,7 @@ test "a kolam that was emptied can't earn a flower again because another was pla
   }
 
   solve(tab)
-  expect tab.count(css(".flower")) == 0 and row(tab, :half_turn) == "helped"
+  expect shows_no_flower(tab) and row(tab, :half_turn) == "helped"
 }
 
 test "opening the link of a kolam in progress doesn't make it the one that was played last" {
@@ -236,7 +236,7 @@ test "a kolam that's taken up again has no flower, and once it's gone it stays g
   if each(false, true) {
     _ = fill(tab, :half_turn)
     hand_in(tab)
-    expect tab.is_visible("The kolam is complete.") and tab.count(css(".flower")) == 0
+    expect tab.is_visible("The kolam is complete.") and shows_no_flower(tab)
   } else {
     tab.click(tile(2))
     tab.click("Sweep it away")

@@ -1,4 +1,5 @@
 import test_tabs { open_blank_tab }
+import ./fixtures { saved_record }
 
 // With this, every tab draws the same random numbers.
 type Repeating {}
@@ -13,13 +14,8 @@ with Random = Repeating {}, test_tabs
 
 // The seed that lesson 1 is dealt, as the page opens or by a button, in a browser with these tries.
 fn dealt_seed(browser: Str, button: Str?, tried: [(Int, Int)]) -> Int {
-  tries = tried.map(((lesson, seed)) => {
-    "\{\"pattern\":\{\"lesson\":{lesson},\"seed\":{seed}\},\"grade\":\"slipped\"\}"
-  })
-
-  record = "\{\"tries\":[{tries.join(",")}],\"earlier\":[]\}"
   tab = open_blank_tab(browser: browser)
-  tab.store(:local, "kolam.record", record, is_heard: false)
+  tab.store(:local, "kolam.record", saved_record(tried, "slipped"), is_heard: false)
   tab.visit(if button is none { "/" } else { "/?lesson=1&pattern=1" })
   if button is some(label) { tab.click(label) }
   shelf = tab.stored(:local, "kolam.shelf") else panic("no round was saved")

@@ -1,11 +1,14 @@
 // What costs the flower from outside a round: an earlier hand-in, and an answer that's on its tile.
 import test_tabs { BrowserTab, css, open_blank_tab, wait }
-import ./learner { Way, fill, hand_in, main_button, open_lesson, row, solve, start_over, tile }
+import ./learner {
+  Way, fill, hand_in, is_in_full_view, main_button, open_lesson, row, shows_no_flower,
+  shows_one_flower, solve, start_over, tile,
+}
 
 with test_tabs
 
 fn expect_no_flower(tab: BrowserTab) {
-  expect tab.is_visible("The kolam is complete.") and tab.count(css(".flower")) == 0
+  expect tab.is_visible("The kolam is complete.") and shows_no_flower(tab)
 }
 
 fn finish_with_a_second_look(tab: BrowserTab) {
@@ -27,7 +30,7 @@ test "a pattern that was handed in wrong earns no flower when its link starts it
 
   tab.visit("/?lesson=2&pattern=2")
   solve(tab)
-  expect tab.count(css(".flower")) == 2 and row(tab, :half_turn) == "mixed up, right"
+  expect shows_one_flower(tab) and row(tab, :half_turn) == "mixed up, right"
 }
 
 test "a pattern that another tab has handed in earns no flower" {
@@ -68,7 +71,7 @@ test "a wrong hand-in of the same kolam under another number doesn't cost the fl
   _ = fill(b, :mirror)
   hand_in(b)
   solve(a)
-  expect a.count(css(".flower")) == 2 and row(a, :half_turn) == "mixed up, right"
+  expect shows_one_flower(a) and row(a, :half_turn) == "mixed up, right"
 }
 
 test "a kolam that reaches its tile after it was opened earns no flower" {
@@ -100,7 +103,7 @@ test "a look in another tab doesn't cost the flower" {
   tab = open_lesson(2)
   _ = fill(tab, :half_turn)
   wait(40s)
-  expect open_lesson(2).count(css(".board .shown:not(.fading)")) == 1
+  expect is_in_full_view(open_lesson(2))
   hand_in(tab)
-  expect tab.count(css(".flower")) == 2
+  expect shows_one_flower(tab)
 }

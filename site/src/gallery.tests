@@ -1,28 +1,21 @@
 import test_tabs { BrowserTab, css, open_tab, wait }
-import ./learner { fill, gap, hand_in, open_lesson, path, row, tile }
+import ./learner {
+  fill, gap, hand_in, is_fading, is_gone, kolam_on_tile, open_lesson, path, row, shows_no_flower,
+  shows_one_flower, solve, tile, title,
+}
 
 with test_tabs
-
-fn solve_half_turn(tab: BrowserTab) {
-  _ = fill(tab, :half_turn)
-  hand_in(tab)
-}
 
 fn tally(tab: BrowserTab) -> Text { tab.texts(css(".tally"))[0].cut_text(" lessons").0 }
 
 // The tally, and the second tile's name and kolam.
 fn doorstep(tab: BrowserTab) -> (Text, Text, Text?) {
-  line = css("nav li:nth-child(2) .flour")
-  (
-    tally(tab),
-    tab.name_of(tile(2)),
-    if tab.count(line) == 1 { tab.attribute(line, "d") } else { none },
-  )
+  (tally(tab), tab.name_of(tile(2)), kolam_on_tile(tab, 2))
 }
 
 test "a finished kolam goes on its lesson's tile, and stays there" {
   tab = open_lesson(2)
-  solve_half_turn(tab)
+  solve(tab)
   drawing = path(tab, ".color")
   tab.visit("/")
   expect tab.attribute(css("nav .flour"), "d") == drawing
@@ -36,7 +29,7 @@ test "a wrong kolam isn't kept, and once it's mended it has no flower" {
   hand_in(tab)
   expect tab.name_of(tile(2)) == "Lesson 2: Half turn"
   tab.click("Mend it")
-  solve_half_turn(tab)
+  solve(tab)
   expect tab.name_of(tile(2)) == "Lesson 2: Half turn, finished"
 }
 
@@ -44,12 +37,12 @@ test "a second look forgoes the flower, but only for that pattern" {
   tab = open_lesson(2)
   tab.right_click(gap(1, 2))
   tab.click("Look again")
-  solve_half_turn(tab)
-  expect tab.is_visible("The kolam is complete.") and tab.count(css(".flower")) == 0
+  solve(tab)
+  expect tab.is_visible("The kolam is complete.") and shows_no_flower(tab)
 
   tab.click("New pattern")
-  solve_half_turn(tab)
-  expect tab.count(css(".flower")) == 2
+  solve(tab)
+  expect title(tab) == "Half turn" and shows_one_flower(tab)
 }
 
 test "a change of pace in either tab is saved at once, and is no second look" {
@@ -60,10 +53,10 @@ test "a change of pace in either tab is saved at once, and is no second look" {
   if each(false, true) { tab.click(pace) } else { other.click(pace) }
   wait(2s)
   for either in [tab, other] { expect either.attribute(pace, "aria-pressed") == "true" }
-  expect tab.count(css(".board .shown.fading")) == 1
-  solve_half_turn(tab)
+  expect is_fading(tab)
+  solve(tab)
   expect tab.name_of(tile(2)) == "Lesson 2: Half turn, finished with a flower"
-  expect tab.count(css(".flower")) == 2
+  expect shows_one_flower(tab)
 }
 
 test "nothing that leaves the portion as it was costs the flower" {
@@ -75,7 +68,7 @@ test "nothing that leaves the portion as it was costs the flower" {
   tab.click("Undo")
   wait(10s)
   tab.click("Slowly")
-  expect tab.count(css(".board .shown")) == 0
+  expect is_gone(tab)
 
   tab.click("Cross the rest")
   tab.click("Draw the line")
@@ -88,7 +81,7 @@ test "nothing that leaves the portion as it was costs the flower" {
 test "a kolam that can be copied from its tile is never dealt" {
   tab = open_lesson(2)
   on_doorstep = path(tab, ".shown")
-  solve_half_turn(tab)
+  solve(tab)
   for _ in 0..40 {
     tab.click("New pattern")
     expect path(tab, ".shown") != on_doorstep
@@ -100,13 +93,13 @@ test "a kolam that can be copied from its tile earns no flower, whichever link n
   tab = open_lesson(2)
   tab.right_click(gap(1, 2))
   tab.click("Look again")
-  solve_half_turn(tab)
+  solve(tab)
 
   tab.visit("/?lesson=2&pattern=11")
   on_tile = tab.attribute(css("nav .flour"), "d")
-  solve_half_turn(tab)
+  solve(tab)
   expect path(tab, ".color") == on_tile
-  expect tab.count(css(".flower")) == 0
+  expect shows_no_flower(tab)
 }
 
 test "the next lesson starts afresh" {
@@ -121,7 +114,7 @@ test "the next lesson starts afresh" {
 
 test "the last lesson leads back to the first one that's unfinished" {
   tab = open_lesson(12)
-  solve_half_turn(tab)
+  solve(tab)
   expect tab.is_visible("Go on to lesson 1")
 }
 
@@ -242,7 +235,7 @@ test "nothing gives the verdict away in the tab that's drawing, though another t
   if each(false, true) {
     tab.right_click(gap(1, 2))
     tab.click("Look again")
-    solve_half_turn(tab)
+    solve(tab)
     tab.visit("/?lesson=2&pattern=2")
   }
 
@@ -286,7 +279,7 @@ test "two tabs add to the same doorstep" {
 test "on a phone, opening a lesson brings its board into view" {
   tab = open_lesson(2)
   tab.resize(360, 640)
-  solve_half_turn(tab)
+  solve(tab)
   tab.click(each(tile(12), "Go on to lesson 3", "Practice"))
   wait(1s)
   board = tab.bounding_box(css(".board"))

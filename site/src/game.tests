@@ -1,11 +1,11 @@
 // Plays the page at random, beside a plain model of the README's rules. Round's claims can't say
 // that a button, a key or a timer calls the right method, so this does.
 import test_tabs { BrowserTab, css, wait }
-import ./learner { crosses, gap, hand_in, open_lesson, path }
+import ./learner {
+  gap, hand_in, is_gone, is_in_full_view, key_in, open_lesson, read_answer, small_gaps,
+}
 
 with test_tabs
-
-const gaps: List<(Int, Int)> = [(1, -2), (2, -1), (1, 0), (2, 1), (1, 2)]
 
 data Speed { label: Text, saved: Text, seconds: Int }
 
@@ -65,15 +65,18 @@ fn Model.look(edit self) {
 
 // Fills the gaps that are open rightly, and hands the kolam in. If it's wrong, this looks at the
 // answer and goes back to mend it. If it's right, this goes on to another pattern.
-fn finish_round(tab: BrowserTab, edit model: Model, answer: [Text]) -> Bool {
-  for i, (x, y) in gaps {
+fn finish_round(tab: BrowserTab, edit model: Model, answer: Map<(Int, Int), Text>) -> Bool {
+  right_states = answer.values()
+  var open_gaps = Set<(Int, Int)>()
+  for i, place in small_gaps {
     if model.states[i] != "open" { continue }
-    tab.press_in(gap(x, y), if answer[i] == "cross" { "x" } else { "t" })
-    model.states[i] = answer[i]
+    open_gaps.add(place)
+    model.states[i] = right_states[i]
   }
 
+  key_in(tab, answer.filter((place, _) => open_gaps.has(place)))
   hand_in(tab)
-  is_right = model.states == answer
+  is_right = model.states == right_states
   expect tab.is_visible("The kolam is complete.") == is_right
   expect (tab.count(css(".praise")) == 1) == (is_right and model.can_earn_flower)
   tab.click("The answer")
@@ -81,36 +84,31 @@ fn finish_round(tab: BrowserTab, edit model: Model, answer: [Text]) -> Bool {
 
   var next = Model { pace: model.pace, can_earn_flower: is_right }
   for i, state in model.states {
-    if not is_right and state == answer[i] { next.states[i] = state }
+    if not is_right and state == right_states[i] { next.states[i] = state }
   }
 
   model = next
   is_right
 }
 
-fn read_answer(tab: BrowserTab) -> List<Text> {
-  shown = path(tab, ".shown")
-  gaps.map(((x, y)) => if crosses(shown, -x, -y) { "cross" } else { "turn" })
-}
-
 fn expect_paces(tab: BrowserTab, model: Model) {
   expect tab.texts(css(".fading [aria-pressed=true]")) == [paces[model.pace].label]
-  is_fading = (model.seconds_left else 0) > 0
+  is_mid_fade = (model.seconds_left else 0) > 0
   expect tab.is_visible("The new pace starts with the next fade.")
-    == (is_fading and model.fade_pace != model.pace)
+    == (is_mid_fade and model.fade_pace != model.pace)
 }
 
 fn play(steps: [Step]) {
   tab = open_lesson(2)
-  var model = Model {}, answer = read_answer(tab), has_flower = false
+  var model = Model {}, answer = read_answer(tab, :half_turn, small_gaps), has_flower = false
   for step in steps {
     match step {
       :press(i) => {
-        tab.click(gap(gaps[i].0, gaps[i].1))
+        tab.click(gap(small_gaps[i].0, small_gaps[i].1))
         model.set(i, if model.states[i] == "cross" { "turn" } else { "cross" })
       }
       :clear(i) => {
-        tab.press_in(gap(gaps[i].0, gaps[i].1), "backspace")
+        tab.press_in(gap(small_gaps[i].0, small_gaps[i].1), "backspace")
         model.set(i, "open")
       }
       :cross_the_rest => {
@@ -152,16 +150,16 @@ fn play(steps: [Step]) {
         could_earn_flower = model.can_earn_flower
         if finish_round(tab, edit model, answer) {
           has_flower = has_flower or could_earn_flower
-          answer = read_answer(tab)
+          answer = read_answer(tab, :half_turn, small_gaps)
         }
       }
     }
 
-    expect gaps.filter_map(((x, y)) => tab.attribute(gap(x, y), "data-state")) == model.states
+    expect small_gaps.filter_map(((x, y)) => tab.attribute(gap(x, y), "data-state")) == model.states
     expect tab.is_enabled("Undo") == not model.earlier.is_empty()
     expect tab.is_enabled("Start over") == model.has_choices()
-    expect (tab.count(css(".board .shown")) == 0) == (model.seconds_left == 0)
-    expect (tab.count(css(".board .shown:not(.fading)")) == 1) == (model.seconds_left is none)
+    expect is_gone(tab) == (model.seconds_left == 0)
+    expect is_in_full_view(tab) == (model.seconds_left is none)
     expect_paces(tab, model)
     expect tab.count(css(".board .copy, .board .mark, .board .line")) == 0
     expect (tab.count(css("nav .flower")) == 1) == has_flower

@@ -7,7 +7,15 @@ pub fn open_lesson(lesson: Int, pattern: Int = 1) -> BrowserTab {
 
 pub fn gap(x: Int, y: Int) -> Text { css("#gap_{x}_{y}") }
 
+// The hidden gaps of the first two lessons, in reading order.
+pub const small_gaps: List<(Int, Int)> = [(1, -2), (2, -1), (1, 0), (2, 1), (1, 2)]
+
 pub fn tile(lesson: Int) -> Text { css("nav li:nth-child({lesson}) button") }
+
+pub fn kolam_on_tile(tab: BrowserTab, lesson: Int) -> Text? {
+  line = css("nav li:nth-child({lesson}) .flour")
+  if tab.count(line) == 1 { tab.attribute(line, "d") } else { none }
+}
 
 // The lessons whose tiles say "One in progress".
 pub fn waiting_tiles(tab: BrowserTab) -> List<Int> {
@@ -19,6 +27,14 @@ pub fn waiting_tiles(tab: BrowserTab) -> List<Int> {
 pub fn path(tab: BrowserTab, selector: Str) -> Text {
   tab.attribute(css(".board {selector}"), "d") else panic("{selector} has no path")
 }
+
+// How well the shown portion can be seen.
+pub fn is_in_full_view(tab: BrowserTab) -> Bool {
+  tab.count(css(".board .shown:not(.fading)")) == 1
+}
+
+pub fn is_fading(tab: BrowserTab) -> Bool { tab.count(css(".board .shown.fading")) == 1 }
+pub fn is_gone(tab: BrowserTab) -> Bool { tab.count(css(".board .shown")) == 0 }
 
 // A line that crosses runs straight through the middle of its gap.
 pub fn crosses(drawing: Str, x: Int, y: Int) -> Bool { drawing.contains("L{x * 10} {y * 10}L") }
@@ -83,6 +99,22 @@ pub fn fill(tab: BrowserTab, way: Way) -> List<(Int, Int)> {
   crossed
 }
 
+// Reads "cross" or "turn" for each of these gaps from the portion that's drawn.
+pub fn read_answer(tab: BrowserTab, way: Way, gaps: [(Int, Int)]) -> Map<(Int, Int), Text> {
+  shown = path(tab, ".shown")
+  Map.of(gaps, ((x, y)) => {
+    (from_x, from_y) = way.source(x, y)
+    ((x, y), if crosses(shown, from_x, from_y) { "cross" } else { "turn" })
+  })
+}
+
+// Unlike `fill`, this replaces what's in a gap, and works once the portion has faded.
+pub fn key_in(tab: BrowserTab, answer: Map<(Int, Int), Text>) {
+  for (x, y), choice in answer {
+    tab.press_in(gap(x, y), if choice == "cross" { "x" } else { "t" })
+  }
+}
+
 pub fn hand_in(tab: BrowserTab) {
   tab.click("Draw the line")
   wait(6s)
@@ -92,6 +124,13 @@ pub fn solve(tab: BrowserTab) {
   _ = fill(tab, stated_way(tab))
   hand_in(tab)
 }
+
+// A flower that has just been earned is drawn twice, beside the praise and on its lesson's tile.
+pub fn shows_one_flower(tab: BrowserTab) -> Bool {
+  [".praise .flower", ".tile .flower", ".flower"].map(place => tab.count(css(place))) == [1, 1, 2]
+}
+
+pub fn shows_no_flower(tab: BrowserTab) -> Bool { tab.count(css(".flower")) == 0 }
 
 // A row of the record as it's read out, such as "helped, right". The rows go in Way's order.
 pub fn row(tab: BrowserTab, way: Way) -> Text {

@@ -1,5 +1,6 @@
 // Practice, as it's played on the page.
 import test_tabs { BrowserTab, css, open_tab, wait }
+import ./fixtures { saved_record }
 import ./learner {
   caption, fill, gap, hand_in, main_button, open_lesson, path, row, rows, solve, stated_way, tile,
   untried,
@@ -154,12 +155,8 @@ test "a learner who's always right is steady in all four after twelve kolams" {
 
 // Saves a right try for each of these lessons, as another tab would.
 fn record_right_tries(tab: BrowserTab, lessons: [Int]) {
-  var tries = List<Text>()
-  for seed, lesson in lessons {
-    tries.push("\{\"pattern\":\{\"lesson\":{lesson},\"seed\":{seed + 100}},\"grade\":\"right\"}")
-  }
-
-  tab.store(:local, "kolam.record", "\{\"tries\":[{tries.join(",")}],\"earlier\":[]}")
+  patterns = List.filled_by(lessons.size, i => (lessons[i], i + 100))
+  tab.store(:local, "kolam.record", saved_record(patterns, "right"))
 }
 
 test "at 1280 by 800, the twelfth kolam says that all four are steady without scrolling" {

@@ -1,18 +1,12 @@
 // The saves here are written as the first release wrote them, and the kolams are those that
 // lessons.tests records.
 import test_tabs { BrowserTab, css, open_blank_tab, open_tab, role }
+import ./fixtures { visit_with }
 import ./learner {
   crosses, fill, gap, hand_in, open_lesson, path, row, rows, solve, tile, title, untried,
 }
 
 with test_tabs
-
-fn visit_with(key: Str, saved: Str) -> BrowserTab {
-  tab = open_blank_tab()
-  tab.store(:local, key, saved, is_heard: false)
-  tab.visit("/")
-  tab
-}
 
 // The gaps in the first four rows of lesson 9's grid, with an x for each one that's crossed.
 fn top_rows(drawing: Str) -> Text {

@@ -1,7 +1,7 @@
 import test_tabs { BrowserTab, css, open_tab, wait }
 import ./learner {
-  Way, crosses, fill, gap, hand_in, main_button, open_lesson, path, row, rows, solve, start_over,
-  untried,
+  fill, gap, hand_in, key_in, kolam_on_tile, main_button, open_lesson, path, read_answer, row, rows,
+  small_gaps, solve, start_over, untried,
 }
 
 with test_tabs
@@ -141,14 +141,12 @@ type Turns = List<(OneOrTwo, Step)> where it.size <= 6
 // Hands in lesson 2's kolam, mending it first if need be. Returns what the page made of it.
 fn answer_with(tab: BrowserTab, answer: Answer) -> Text {
   if tab.is_visible("Mend it") { tab.click("Mend it") }
-  shown = path(tab, ".shown")
-  way = if answer == :mirrored { Way.mirror } else { :half_turn }
-  for (x, y) in [(1, -2), (2, -1), (1, 0), (2, 1), (1, 2)] {
-    (from_x, from_y) = way.source(x, y)
-    is_crossed = crosses(shown, from_x, from_y) != (answer == :one_off and y == 0)
-    tab.press_in(gap(x, y), if is_crossed { "x" } else { "t" })
+  var choices = read_answer(tab, if answer == :mirrored { :mirror } else { :half_turn }, small_gaps)
+  if answer == :one_off {
+    choices[(1, 0)] = if choices.get((1, 0)) == "cross" { "turn" } else { "cross" }
   }
 
+  key_in(tab, choices)
   tab.click("Draw the line")
   tab.click("Skip to the end")
   match tab.texts(css(".outcome h3"))[0] {
@@ -156,11 +154,6 @@ fn answer_with(tab: BrowserTab, answer: Answer) -> Text {
     "You used a mirror in place of a turn." => "mixed up"
     else => "slipped"
   }
-}
-
-fn kolam_on_tile(tab: BrowserTab) -> Text? {
-  line = css("nav li:nth-child(2) .flour")
-  if tab.count(line) == 1 { tab.attribute(line, "d") } else { none }
 }
 
 test "each pattern counts as it was first handed in, whatever is done in two tabs" (
@@ -177,15 +170,15 @@ test "each pattern counts as it was first handed in, whatever is done in two tab
       :follow_link(link) => {
         tab.visit("/?lesson=2&pattern={link.pattern}")
         on_board[number - 1] = link
-        tiles_at_opening[number - 1] = kolam_on_tile(tab)
+        tiles_at_opening[number - 1] = kolam_on_tile(tab, 2)
       }
       :hand_in(answer) => {
         if tab.is_visible("The kolam is complete.") {
           tab.reload()
-          tiles_at_opening[number - 1] = kolam_on_tile(tab)
+          tiles_at_opening[number - 1] = kolam_on_tile(tab, 2)
         }
 
-        copyable = [tiles_at_opening[number - 1], kolam_on_tile(tab)]
+        copyable = [tiles_at_opening[number - 1], kolam_on_tile(tab, 2)]
         grade = answer_with(tab, answer)
         if grade == "right" {
           expect not first_tries.has(on_board[number - 1])
@@ -199,7 +192,7 @@ test "each pattern counts as it was first handed in, whatever is done in two tab
       }
       :reload => {
         tab.reload()
-        tiles_at_opening[number - 1] = kolam_on_tile(tab)
+        tiles_at_opening[number - 1] = kolam_on_tile(tab, 2)
       }
     }
 

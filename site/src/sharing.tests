@@ -1,4 +1,4 @@
-import test_tabs { BrowserTab, open_tab }
+import test_tabs { BrowserTab }
 import ./learner { fill, hand_in, open_lesson, path }
 
 with test_tabs

@@ -1,11 +1,10 @@
 // Plays at random in two tabs, beside a plain model of the README's rules for unfinished kolams.
-import test_tabs { BrowserTab, css, open_tab }
-import ./learner { Way, caption, crosses, gap, path, start_over, tile, waiting_tiles }
+import test_tabs { BrowserTab, open_tab }
+import ./learner {
+  caption, gap, key_in, path, read_answer, small_gaps, start_over, stated_way, tile, waiting_tiles,
+}
 
 with test_tabs
-
-// The first two lessons have the same gaps.
-const gaps: List<(Int, Int)> = [(1, -2), (2, -1), (1, 0), (2, 1), (1, 2)]
 
 type OneOrTwo = Int where 1 <= it <= 2
 type GapIndex = Int where 0 <= it < 5
@@ -107,24 +106,12 @@ fn Model.press_tile(edit self, edit player: Player, lesson: Int) {
   @replace_board(edit player, waiting)
 }
 
-fn solve(tab: BrowserTab) {
-  way = if tab.texts(css(".brief h2")) == ["Mirror"] { Way.mirror } else { :half_turn }
-  shown = path(tab, ".shown")
-  for (x, y) in gaps {
-    (from_x, from_y) = way.source(x, y)
-    tab.press_in(gap(x, y), if crosses(shown, from_x, from_y) { "x" } else { "t" })
-  }
-
-  tab.click("Draw the line")
-  tab.click("Skip to the end")
-}
-
 fn Model.take_step(edit self, edit player: Player, step: Step) {
   tab = copy player.tab
   has_small_grid = (player.board?.lesson() else 3) <= 2
   match step {
     :press(i) => if has_small_grid {
-      tab.click(gap(gaps[i].0, gaps[i].1))
+      tab.click(gap(small_gaps[i].0, small_gaps[i].1))
       @go_on(edit player)
     }
     :cross_the_rest | :undo => {
@@ -132,7 +119,9 @@ fn Model.take_step(edit self, edit player: Player, step: Step) {
       @go_on(edit player)
     }
     :solve => if has_small_grid {
-      solve(tab)
+      key_in(tab, read_answer(tab, stated_way(tab), small_gaps))
+      tab.click("Draw the line")
+      tab.click("Skip to the end")
       @replace_board(edit player, none)
     }
     :start_over => if player.has_choices() and copy player.board is some(before) {

@@ -1,22 +1,22 @@
-import test_tabs { BrowserTab, css, wait }
-import ./learner { crosses, gap, hand_in, hidden_gaps, open_lesson, path }
+import test_tabs { wait }
+import ./learner {
+  gap, hand_in, hidden_gaps, is_fading, is_gone, is_in_full_view, key_in, open_lesson, path,
+  read_answer,
+}
 
 with test_tabs
-
-fn is_shown(tab: BrowserTab) -> Bool { tab.count(css(".board .shown")) == 1 }
-fn is_fading(tab: BrowserTab) -> Bool { tab.count(css(".board .shown.fading")) == 1 }
 
 test "the portion waits for a first choice, and later ones don't put off its fading" {
   tab = open_lesson(2)
   wait(10m)
-  expect is_shown(tab) and not is_fading(tab) and tab.is_disabled("Look again")
+  expect is_in_full_view(tab) and not is_fading(tab) and tab.is_disabled("Look again")
 
   tab.click(gap(1, 0))
   wait(39s)
   tab.click(gap(1, 2))
   expect is_fading(tab)
   wait(1s)
-  expect not is_shown(tab)
+  expect is_gone(tab)
   expect tab.is_visible("The shown half has faded. Go on from memory, or look again.")
 }
 
@@ -42,7 +42,7 @@ test "each pace takes its own time" {
   wait(time - 100ms)
   expect is_fading(tab)
   wait(100ms)
-  expect not is_shown(tab)
+  expect is_gone(tab)
 }
 
 test "a pace that's chosen during a fade is used after a second look, and is remembered" {
@@ -54,7 +54,7 @@ test "a pace that's chosen during a fade is used after a second look, and is rem
   wait(9s)
   expect is_fading(tab)
   wait(1s)
-  expect not is_shown(tab)
+  expect is_gone(tab)
 
   tab.reload()
   expect tab.attribute("Quickly", "aria-pressed") == "true"
@@ -63,7 +63,8 @@ test "a pace that's chosen during a fade is used after a second look, and is rem
 test "a fade goes on at the pace it began with, and a new pace waits for the next" {
   notice = "The new pace starts with the next fade."
   tab = open_lesson(7, pattern: 42)
-  (shown, gaps) = (path(tab, ".shown"), hidden_gaps(tab))
+  gaps = hidden_gaps(tab)
+  answer = read_answer(tab, :half_turn, gaps)
   tab.click(gap(gaps[0].0, gaps[0].1))
   wait(2s)
   expect not tab.is_visible(notice)
@@ -72,12 +73,9 @@ test "a fade goes on at the pace it began with, and a new pace waits for the nex
   wait(37.9s)
   expect is_fading(tab) and tab.is_visible(notice)
   wait(100ms)
-  expect not is_shown(tab) and not tab.is_visible(notice)
+  expect is_gone(tab) and not tab.is_visible(notice)
 
-  for (x, y) in gaps {
-    tab.press_in(gap(x, y), if crosses(shown, -x, -y) { "x" } else { "t" })
-  }
-
+  key_in(tab, answer)
   hand_in(tab)
   expect tab.is_visible("Lesson 7: Half turn, finished with a flower")
 
@@ -86,5 +84,5 @@ test "a fade goes on at the pace it began with, and a new pace waits for the nex
   wait(900ms)
   expect is_fading(tab) and not tab.is_visible(notice)
   wait(100ms)
-  expect not is_shown(tab)
+  expect is_gone(tab)
 }

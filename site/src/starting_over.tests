@@ -1,15 +1,11 @@
 // Starting over on the same pattern, as it's played on the page.
-import test_tabs { BrowserTab, css, open_tab, wait }
+import test_tabs { css, open_tab, wait }
 import ./learner {
-  caption, fill, gap, hand_in, hidden_gaps, main_button, open_lesson, path, row, rows, solve,
-  start_over, tile, untried,
+  caption, fill, gap, hand_in, hidden_gaps, is_fading, is_gone, is_in_full_view, main_button,
+  open_lesson, path, row, rows, shows_no_flower, shows_one_flower, solve, start_over, tile, untried,
 }
 
 with test_tabs
-
-fn is_in_full_view(tab: BrowserTab) -> Bool { tab.count(css(".board .shown:not(.fading)")) == 1 }
-fn is_fading(tab: BrowserTab) -> Bool { tab.count(css(".board .shown.fading")) == 1 }
-fn is_gone(tab: BrowserTab) -> Bool { tab.count(css(".board .shown")) == 0 }
 
 test "starting over is with the tools, and is disabled while every gap is open" {
   tab = open_lesson(11, pattern: 5)
@@ -79,14 +75,14 @@ test "starting over is a second look, even after a reload, and turning it down i
   if each(false, true) {
     tab.click("Keep going")
     hand_in(tab)
-    expect row(tab, :mirror) == "right" and tab.count(css(".flower")) == 2
+    expect row(tab, :mirror) == "right" and shows_one_flower(tab)
     return
   }
 
   tab.click("Sweep it away")
   if each(false, true) { tab.reload() }
   solve(tab)
-  expect row(tab, :mirror) == "helped" and tab.count(css(".flower")) == 0
+  expect row(tab, :mirror) == "helped" and shows_no_flower(tab)
 }
 
 test "the doorstep keeps its kolam and its flower when that same pattern is started over" {
