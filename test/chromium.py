@@ -1,6 +1,6 @@
 """Opens the built site in Chromium with its clock stopped, and reads the screen's pixels.
 
-A page test skips every CSS animation and can't see a color, so styles.py uses this instead.
+A page test skips every CSS animation and can't see a color, so the scripts use this instead.
 Nothing here depends on how fast the machine is: an animation only moves when it's told to.
 """
 import base64
@@ -79,8 +79,7 @@ class Tab:
 
         self.call("Page.enable")
         self.call("Page.addScriptToEvaluateOnNewDocument", source=HOLD_TIMERS)
-        self.call("Emulation.setDeviceMetricsOverride",
-                  width=1280, height=800, deviceScaleFactor=1, mobile=False)
+        self.resize(1280, 800)
         self.call("Emulation.setEmulatedMedia",
                   features=[{"name": "prefers-reduced-motion", "value": "no-preference"}])
         self.call("Page.navigate", url=f"{self.origin}/?lesson={lesson}&pattern=1")
@@ -88,6 +87,10 @@ class Tab:
             pass
         self.run(HIDE_GRAIN)
         self.call("Animation.setPlaybackRate", playbackRate=0)
+
+    def resize(self, width, height, is_phone=False):
+        self.call("Emulation.setDeviceMetricsOverride",
+                  width=width, height=height, deviceScaleFactor=1, mobile=is_phone)
 
     def force_colors(self, scheme):
         """Turns on a high-contrast theme, which is "light" or "dark"."""
@@ -133,7 +136,8 @@ class QuietHandler(http.server.SimpleHTTPRequestHandler):
 
 
 @contextlib.contextmanager
-def open_tab(site):
+def open_tab():
+    """Serves the built site, whose folder `stet test --scripts` names in SITE."""
     program = (os.environ.get("CHROME_PATH") or os.environ.get("CHROME")
                or shutil.which("chromium") or shutil.which("google-chrome"))
     if not program:
@@ -141,7 +145,7 @@ def open_tab(site):
 
     # Root can't have Chromium's sandbox, and everyone else keeps it.
     flags = ["--no-sandbox"] if os.geteuid() == 0 else []
-    handler = functools.partial(QuietHandler, directory=site)
+    handler = functools.partial(QuietHandler, directory=os.environ["SITE"])
     with http.server.ThreadingHTTPServer(("127.0.0.1", 0), handler) as server, \
             tempfile.TemporaryDirectory(ignore_cleanup_errors=True) as profile:
         threading.Thread(target=server.serve_forever, daemon=True).start()

@@ -1,7 +1,6 @@
 #!/usr/bin/env python3
 """Checks the built page in Chromium at a phone's width, with a record that's very long."""
 import json
-import os
 import sys
 import unittest
 
@@ -9,15 +8,9 @@ sys.dont_write_bytecode = True
 import chromium
 
 
-def setUpModule():
-    global tab
-    tab = unittest.enterModuleContext(chromium.open_tab(os.environ["SITE"]))
-
-
 def open_on_phone(lesson):
     tab.open_lesson(lesson)
-    tab.call("Emulation.setDeviceMetricsOverride",
-             width=390, height=800, deviceScaleFactor=1, mobile=True)
+    tab.resize(390, 800, is_phone=True)
     tab.run("")
 
 
@@ -79,4 +72,5 @@ class Record(unittest.TestCase):
 
 
 if __name__ == "__main__":
-    unittest.main()
+    with chromium.open_tab() as tab:
+        unittest.main()

@@ -1,7 +1,6 @@
 #!/usr/bin/env python3
 """Checks in Chromium that the line is drawn in view, on any screen and wherever it's scrolled."""
 import itertools
-import os
 import sys
 import unittest
 
@@ -27,16 +26,6 @@ SCROLLS = {
 BOX = "const box = selector => document.querySelector(selector).getBoundingClientRect();"
 
 
-def setUpModule():
-    global tab
-    tab = unittest.enterModuleContext(chromium.open_tab(os.environ["SITE"]))
-
-
-def resize(width, height):
-    tab.call("Emulation.setDeviceMetricsOverride",
-             width=width, height=height, deviceScaleFactor=1, mobile=False)
-
-
 def measure(selector):
     """An element's box, how far its worst side is past the screen's edge, and what has the focus."""
     return tab.run(f"""{BOX}
@@ -56,7 +45,7 @@ class Drawing(unittest.TestCase):
     def test_the_board_comes_into_view_unless_it_is_already_and_then_the_headline_does(self):
         tab.open_lesson(11)
         for (width, height), scroll in itertools.product(SCREENS, SCROLLS):
-            resize(width, height)
+            tab.resize(width, height)
             press("r")
             tab.run(BOX + SCROLLS[scroll])
             before = measure(".board")
@@ -79,7 +68,7 @@ class Drawing(unittest.TestCase):
         tab.open_lesson(11)
         tab.call("Emulation.setEmulatedMedia",
                  features=[{"name": "prefers-reduced-motion", "value": "reduce"}])
-        resize(667, 331)
+        tab.resize(667, 331)
         for scroll in SCROLLS.values():
             press("r")
             tab.run(BOX + scroll)
@@ -89,7 +78,7 @@ class Drawing(unittest.TestCase):
 
     def test_the_board_keeps_its_whole_width_on_an_upright_phone(self):
         tab.open_lesson(12)
-        resize(390, 844)
+        tab.resize(390, 844)
         room = tab.run("return document.documentElement.clientWidth") - 24
         for key in "rd":
             press(key)
@@ -97,4 +86,5 @@ class Drawing(unittest.TestCase):
 
 
 if __name__ == "__main__":
-    unittest.main()
+    with chromium.open_tab() as tab:
+        unittest.main()

@@ -2,18 +2,12 @@
 """Checks what only the style sheets decide, by looking at the built page in Chromium."""
 import colorsys
 import itertools
-import os
 import re
 import sys
 import unittest
 
 sys.dont_write_bytecode = True
 import chromium
-
-
-def setUpModule():
-    global tab
-    tab = unittest.enterModuleContext(chromium.open_tab(os.environ["SITE"]))
 
 
 # Where the gap at (x, y) is copied from, by each way of completing a pattern.
@@ -288,8 +282,7 @@ class HighContrast(unittest.TestCase):
     def test_every_drawing_keeps_its_red_floor(self):
         for scheme in ["light", "dark"]:
             tab.open_lesson(2)
-            tab.call("Emulation.setDeviceMetricsOverride",
-                     width=1280, height=1600, deviceScaleFactor=1, mobile=False)
+            tab.resize(1280, 1600)
             tab.force_colors(scheme)
             floors = self.floors()
             hand_in_crossings()
@@ -305,4 +298,5 @@ class HighContrast(unittest.TestCase):
 
 
 if __name__ == "__main__":
-    unittest.main()
+    with chromium.open_tab() as tab:
+        unittest.main()
