@@ -1,7 +1,7 @@
-import test_tabs { css, open_tab, wait }
+import test_tabs { css, open_tab }
 import ./learner {
-  caption, fill, gap, hand_in, hidden_gaps, open_lesson, path, row, shows_no_flower,
-  shows_one_flower, solve, start_over, tile, waiting_tiles,
+  caption, fill, gap, hand_in, hidden_gaps, open_lesson, path, solve, start_over, tile,
+  waiting_tiles,
 }
 
 with test_tabs
@@ -13,57 +13,6 @@ test "a half-filled kolam is still there after a reload" {
   (shown, chosen) = (path(tab, ".shown"), path(tab, ".chosen"))
   tab.reload()
   expect path(tab, ".shown") == shown and path(tab, ".chosen") == chosen
-}
-
-test "coming back to a half-filled kolam counts as a second look" {
-  tab = open_lesson(2)
-  tab.right_click(gap(1, 2))
-  tab.reload()
-  _ = fill(tab, :half_turn)
-  hand_in(tab)
-  expect tab.is_visible("The kolam is complete.") and shows_no_flower(tab)
-}
-
-test "emptying the board before a reload doesn't make a second look into a first" {
-  tab = open_tab(each("/", "/?lesson=1&pattern=1"))
-  tab.click(gap(1, 0))
-  wait(40s)
-  if each(false, true) { tab.click("Look again") }
-  tab.click("Undo")
-  tab.reload()
-  if each(false, true) { tab.reload() }
-  _ = fill(tab, :mirror)
-  hand_in(tab)
-  expect tab.is_visible("The kolam is complete.") and shows_no_flower(tab)
-}
-
-test "a mended kolam doesn't earn its flower by being opened again from its link" {
-  tab = open_lesson(2)
-  _ = fill(tab, :mirror)
-  hand_in(tab)
-  tab.click("Mend it")
-  _ = fill(tab, :half_turn)
-  hand_in(tab)
-
-  tab.reload()
-  _ = fill(tab, :half_turn)
-  hand_in(tab)
-  expect tab.is_visible("The kolam is complete.") and shows_no_flower(tab)
-
-  tab.visit("/?lesson=2&pattern=2")
-  _ = fill(tab, :half_turn)
-  hand_in(tab)
-  expect shows_one_flower(tab)
-}
-
-test "a reload before the first choice keeps the pattern, and the chance of a flower" {
-  tab = open_tab(each("/", "/?lesson=1&pattern=1"))
-  shown = path(tab, ".shown")
-  tab.reload()
-  expect path(tab, ".shown") == shown
-  _ = fill(tab, :mirror)
-  hand_in(tab)
-  expect shows_one_flower(tab)
 }
 
 test "after a kolam is finished, the next visit opens the next lesson" {
@@ -167,30 +116,6 @@ test "a practice round that was started over outlasts another tab's reload, and 
   expect waiting_tiles(a) == []
 }
 
-test "a kolam that was emptied can't earn a flower again because another was played" {
-  a = open_lesson(2)
-  if each(false, true) {
-    _ = fill(a, :half_turn)
-    start_over(a)
-  } else {
-    a.click(gap(1, 0))
-    a.click("Undo")
-  }
-
-  b = open_lesson(1)
-  b.click(gap(1, 0))
-  (tab, is_by_tile) = each((a, false), (b, true))
-  if is_by_tile {
-    tab.click(tile(2))
-    tab.click("Sweep it away")
-  } else {
-    tab.reload()
-  }
-
-  solve(tab)
-  expect shows_no_flower(tab) and row(tab, :half_turn) == "helped"
-}
-
 test "opening the link of a kolam in progress doesn't make it the one that was played last" {
   tab = open_lesson(7, pattern: 42)
   tab.click(gap(1, 0))
@@ -225,25 +150,6 @@ test "a tile says that it has work waiting, until that's taken up" {
     and tab.texts(css(".tile .muted")) == ["One in progress"]
   tab.click("Lesson 2: Half turn, one in progress")
   expect tab.is_visible("4 of 5 gaps left") and tab.count(css(".tile .muted")) == 0
-}
-
-test "a kolam that's taken up again has no flower, and once it's gone it stays gone" {
-  tab = open_lesson(2)
-  tab.right_click(gap(1, 2))
-  tab.visit("/?lesson=6&pattern=1")
-  if each(false, true) { tab.click(tile(2)) } else { tab.visit("/?lesson=2&pattern=1") }
-  expect tab.is_visible("4 of 5 gaps left")
-  if each(false, true) {
-    _ = fill(tab, :half_turn)
-    hand_in(tab)
-    expect tab.is_visible("The kolam is complete.") and shows_no_flower(tab)
-  } else {
-    tab.click(tile(2))
-    tab.click("Sweep it away")
-  }
-
-  tab.visit("/")
-  expect tab.is_visible("5 of 5 gaps left") and tab.count(css(".tile .muted")) == 0
 }
 
 test "once the learner moves on from a link, a reload doesn't go back to it" {

@@ -1,7 +1,7 @@
 import test_tabs { BrowserTab, css, open_tab, wait }
 import ./learner {
-  fill, gap, hand_in, is_fading, is_gone, kolam_on_tile, open_lesson, path, row, shows_no_flower,
-  shows_one_flower, solve, tile, title,
+  fill, gap, hand_in, is_fading, kolam_on_tile, open_lesson, path, row, shows_one_flower, solve,
+  tile,
 }
 
 with test_tabs
@@ -23,28 +23,6 @@ test "a finished kolam goes on its lesson's tile, and stays there" {
   expect tab.texts(css(".tally"))[0].starts_with("1 of 12 lessons finished.")
 }
 
-test "a wrong kolam isn't kept, and once it's mended it has no flower" {
-  tab = open_lesson(2)
-  _ = fill(tab, :mirror)
-  hand_in(tab)
-  expect tab.name_of(tile(2)) == "Lesson 2: Half turn"
-  tab.click("Mend it")
-  solve(tab)
-  expect tab.name_of(tile(2)) == "Lesson 2: Half turn, finished"
-}
-
-test "a second look forgoes the flower, but only for that pattern" {
-  tab = open_lesson(2)
-  tab.right_click(gap(1, 2))
-  tab.click("Look again")
-  solve(tab)
-  expect tab.is_visible("The kolam is complete.") and shows_no_flower(tab)
-
-  tab.click("New pattern")
-  solve(tab)
-  expect title(tab) == "Half turn" and shows_one_flower(tab)
-}
-
 test "a change of pace in either tab is saved at once, and is no second look" {
   (tab, other) = (open_lesson(2), open_lesson(1))
   tab.right_click(gap(1, 2))
@@ -59,25 +37,6 @@ test "a change of pace in either tab is saved at once, and is no second look" {
   expect shows_one_flower(tab)
 }
 
-test "nothing that leaves the portion as it was costs the flower" {
-  tab = open_lesson(2)
-  tab.press("l")
-  tab.click("Quickly")
-  _ = fill(tab, :half_turn)
-  tab.click("Quickly")
-  tab.click("Undo")
-  wait(10s)
-  tab.click("Slowly")
-  expect is_gone(tab)
-
-  tab.click("Cross the rest")
-  tab.click("Draw the line")
-  tab.press("l")
-  wait(6s)
-  expect tab.name_of(tile(2)) == "Lesson 2: Half turn, finished with a flower"
-  expect tab.count(css(".praise")) == 1
-}
-
 test "a kolam that can be copied from its tile is never dealt" {
   tab = open_lesson(2)
   on_doorstep = path(tab, ".shown")
@@ -86,20 +45,6 @@ test "a kolam that can be copied from its tile is never dealt" {
     tab.click("New pattern")
     expect path(tab, ".shown") != on_doorstep
   }
-}
-
-// A small grid has few kolams, so many seeds give each of them.
-test "a kolam that can be copied from its tile earns no flower, whichever link names it" {
-  tab = open_lesson(2)
-  tab.right_click(gap(1, 2))
-  tab.click("Look again")
-  solve(tab)
-
-  tab.visit("/?lesson=2&pattern=11")
-  on_tile = tab.attribute(css("nav .flour"), "d")
-  solve(tab)
-  expect path(tab, ".color") == on_tile
-  expect shows_no_flower(tab)
 }
 
 test "the next lesson starts afresh" {

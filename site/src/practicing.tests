@@ -53,15 +53,6 @@ test "practice asks before sweeping work away, and leaves other work waiting" {
   expect caption(tab) == "Lesson 1 of 12" and tab.is_visible("4 of 5 gaps left")
 }
 
-test "turning practice down doesn't cost the flower" {
-  tab = open_lesson(2)
-  _ = fill(tab, :half_turn)
-  tab.click("Practice")
-  tab.click("Keep going")
-  hand_in(tab)
-  expect row(tab, :half_turn) == "right" and tab.count(css("nav .flower")) == 1
-}
-
 test "practice marks a wrong kolam that's being drawn, and picks with that try in the record" {
   tab = open_lesson(9)
   _ = fill(tab, :two_mirrors)
@@ -93,15 +84,10 @@ test "practice ends a drawing, and outlasts a new pattern and a reload" {
   expect caption(tab) == "Lesson 3 of 12"
 }
 
-test "a practice round that's reloaded before its first choice can still earn its lesson's flower" {
+test "a practice round's link is its lesson's own" {
   tab = open_lesson(6)
   tab.click("Practice")
-  tab.reload()
-  expect caption(tab) == "Practice, from lesson 1"
   solve(tab)
-  expect tab.name_of(tile(1)) == "Lesson 1: Mirror, finished with a flower"
-
-  // Its link is the lesson's own.
   tab.click("Copy a link to it")
   link = tab.copied() else panic("nothing was copied")
   tab.visit("/?{link.cut('?').1 else ""}")

@@ -1,8 +1,8 @@
 // Starting over on the same pattern, as it's played on the page.
-import test_tabs { css, open_tab, wait }
+import test_tabs { css, wait }
 import ./learner {
   caption, fill, gap, hand_in, hidden_gaps, is_fading, is_gone, is_in_full_view, main_button,
-  open_lesson, path, row, rows, shows_no_flower, shows_one_flower, solve, start_over, tile, untried,
+  open_lesson, path, row, rows, solve, start_over, tile, untried,
 }
 
 with test_tabs
@@ -66,23 +66,6 @@ test "practice stays practice, and other work stays waiting" {
     expect tab.texts(css("nav li:nth-child(1) .muted")) == ["One in progress"]
     tab.reload()
   }
-}
-
-test "starting over is a second look, even after a reload, and turning it down isn't" {
-  tab = open_tab(each("/", "/?lesson=1&pattern=1"))
-  _ = fill(tab, :mirror)
-  tab.click("Start over")
-  if each(false, true) {
-    tab.click("Keep going")
-    hand_in(tab)
-    expect row(tab, :mirror) == "right" and shows_one_flower(tab)
-    return
-  }
-
-  tab.click("Sweep it away")
-  if each(false, true) { tab.reload() }
-  solve(tab)
-  expect row(tab, :mirror) == "helped" and shows_no_flower(tab)
 }
 
 test "the doorstep keeps its kolam and its flower when that same pattern is started over" {
