@@ -49,15 +49,6 @@ test "a tip of the shown portion is drawn whole, and no piece of it is left for 
   expect path(tab, ".chosen") == ""
 }
 
-test "a new pattern is never the one that was just on the board" {
-  tab = open_lesson(1)
-  for _ in 0..30 {
-    before = path(tab, ".shown")
-    tab.click("New pattern")
-    expect path(tab, ".shown") != before
-  }
-}
-
 test "pressing things at random never breaks the page" {
   set_time_limit(120s)
   tab = open_lesson(2)

@@ -1,5 +1,7 @@
+// Which patterns are never dealt.
 import test_tabs { open_blank_tab }
 import ./fixtures { saved_record }
+import ./learner { open_lesson, path, solve }
 
 // With this, every tab draws the same random numbers.
 type Repeating {}
@@ -9,8 +11,6 @@ Repeating is Random {
 
   fn below(self, n: Int) -> Int { n / 2 }
 }
-
-with Random = Repeating {}, test_tabs
 
 // The seed that lesson 1 is dealt, as the page opens or by a button, in a browser with these tries.
 fn dealt_seed(browser: Str, button: Str?, tried: [(Int, Int)]) -> Int {
@@ -23,9 +23,29 @@ fn dealt_seed(browser: Str, button: Str?, tried: [(Int, Int)]) -> Int {
   rest.cut('}').0.to_int() else panic("it has no seed")
 }
 
-test "a new pattern is never one that's been tried, though its number may be in another lesson" {
+test "a new pattern is never one that's been tried, though its number may be in another lesson"
+    with Random = Repeating {}, test_tabs {
   button: Str? = each(none, some("New pattern"), some("Lesson 1: Mirror"))
   seed = dealt_seed("first", button, [])
   expect dealt_seed("second", button, [(2, seed)]) == seed
   expect dealt_seed("third", button, [(1, seed)]) != seed
+}
+
+test "a new pattern is never the one that was just on the board" with test_tabs {
+  tab = open_lesson(1)
+  for _ in 0..30 {
+    before = path(tab, ".shown")
+    tab.click("New pattern")
+    expect path(tab, ".shown") != before
+  }
+}
+
+test "a kolam that can be copied from its tile is never dealt" with test_tabs {
+  tab = open_lesson(2)
+  on_doorstep = path(tab, ".shown")
+  solve(tab)
+  for _ in 0..40 {
+    tab.click("New pattern")
+    expect path(tab, ".shown") != on_doorstep
+  }
 }

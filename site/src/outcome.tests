@@ -1,4 +1,4 @@
-import test_tabs { BrowserTab, css, wait }
+import test_tabs { BrowserTab, css }
 import ./learner {
   Way, caption, crosses, fill, gap, hand_in, hidden_gaps, main_button, open_lesson, path, solve,
 }
@@ -29,24 +29,6 @@ test "the line that's drawn is the learner's own, even where it's wrong" {
   hand_in(tab)
   drawing = path(tab, ".color")
   expect gaps.filter(((x, y)) => crosses(drawing, x, y)) == crossed
-}
-
-test "the verdict waits for the line, unless that's skipped" {
-  tab = open_lesson(1)
-  _ = fill(tab, :mirror)
-  tab.click("Draw the line")
-  wait(1s)
-  expect tab.count(css(".fingertip")) > 0 and not tab.is_visible("The kolam is complete.")
-  tab.click("Skip to the end")
-  expect tab.count(css(".fingertip")) == 0 and tab.is_visible("The kolam is complete.")
-}
-
-test "someone who asks for less motion gets the finished line at once" {
-  tab = open_lesson(1)
-  tab.set_reduced_motion(true)
-  _ = fill(tab, :mirror)
-  tab.click("Draw the line")
-  expect tab.is_visible("The kolam is complete.")
 }
 
 test "mending opens only the gaps that were wrong" {

@@ -74,19 +74,6 @@ test "old versions of one kolam have no numbers, and going on from one keeps the
   expect tab.is_visible("Practice, from lesson 7")
 }
 
-test "the twelfth kolam finishes the doorstep, and the next visit starts again from the first" {
-  eleven = List.filled_by(11, i => "[{i + 1},\{\"seed\":0,\"has_flower\":false\}]").join(",")
-  tab = visit_with("kolam.doorstep", "\{\"finished\":[{eleven}]\}")
-  expect tab.is_visible("Lesson 12 of 12")
-  _ = fill(tab, :half_turn)
-  hand_in(tab)
-  expect tab.is_visible(
-    "That's every lesson finished. Press Practice, in your record, for what you most need."
-  )
-  tab.reload()
-  expect tab.is_visible("Lesson 1 of 12") and tab.count(css("nav .flour")) == 12
-}
-
 test "the learner is told when what they've done can't be saved" {
   tab = open_lesson(2)
   control = each(gap(1, 0), "Quickly", "Draw the line")

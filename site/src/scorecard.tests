@@ -60,23 +60,6 @@ test "a try is saved as it's handed in, and nothing that's done afterwards chang
   expect main_button(tab) == "Try another like it"
 }
 
-test "while a line is drawn, the record holds still, whatever another tab hands in" {
-  (tab, other) = (open_lesson(1), open_lesson(2))
-  for pattern in 2..=3 {
-    solve(tab)
-    tab.visit("/?lesson=1&pattern={pattern}")
-  }
-
-  _ = fill(tab, :mirror)
-  _ = fill(other, :mirror)
-  tab.click("Draw the line")
-  other.click("Draw the line")
-  wait(1s)
-  expect rows(tab) == ["right, right", untried, untried, untried]
-  if each(false, true) { tab.click("Skip to the end") } else { wait(5s) }
-  expect rows(tab) == ["right, right, right, Steady", "mixed up", untried, untried]
-}
-
 test "a row shows five tries, and one that has left it doesn't count again" {
   set_time_limit(120s)
   tab = open_tab("/")

@@ -1,7 +1,8 @@
+// The fade of the shown portion, and its pace.
 import test_tabs { wait }
 import ./learner {
   gap, hand_in, hidden_gaps, is_fading, is_gone, is_in_full_view, key_in, open_lesson, path,
-  read_answer,
+  read_answer, shows_one_flower, solve, tile,
 }
 
 with test_tabs
@@ -85,4 +86,18 @@ test "a fade goes on at the pace it began with, and a new pace waits for the nex
   expect is_fading(tab) and not tab.is_visible(notice)
   wait(100ms)
   expect is_gone(tab)
+}
+
+test "a change of pace in either tab is saved at once, and is no second look" {
+  (tab, other) = (open_lesson(2), open_lesson(1))
+  tab.right_click(gap(1, 2))
+  wait(30s)
+  label = each("Quickly", "At once")
+  if each(false, true) { tab.click(label) } else { other.click(label) }
+  wait(2s)
+  for either in [tab, other] { expect either.attribute(label, "aria-pressed") == "true" }
+  expect is_fading(tab)
+  solve(tab)
+  expect tab.name_of(tile(2)) == "Lesson 2: Half turn, finished with a flower"
+  expect shows_one_flower(tab)
 }
