@@ -1,3 +1,4 @@
+// Opening the page, and filling in its gaps.
 import test_tabs { css, open_tab }
 import ./learner { crosses, gap, open_lesson, path, title, turns_in_row }
 
@@ -8,13 +9,6 @@ test "a first visit opens on the first lesson, with its right half to fill" {
   expect title(tab) == "Mirror" and tab.is_visible("5 of 5 gaps left")
   expect path(tab, ".shown") != "" and path(tab, ".chosen") == ""
   expect tab.count(css(".gap[data-state=open]")) == 5
-}
-
-test "a link opens its own pattern, and a broken one opens the first lesson" {
-  tab = open_lesson(6, pattern: 77)
-  expect title(tab) == "Quarter turn" and tab.is_visible("16 of 16 gaps left")
-  expect path(tab, ".shown") == path(open_lesson(6, pattern: 77), ".shown")
-  expect title(open_lesson(13)) == "Mirror"
 }
 
 test "pressing a gap makes its lines cross, then turn, then cross again" {

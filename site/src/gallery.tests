@@ -1,7 +1,7 @@
 // The doorstep's tiles, and going on from one lesson to the next.
 import test_tabs { css, open_tab, wait }
 import ./fixtures { visit_with }
-import ./learner { fill, gap, hand_in, open_lesson, path, solve, tile }
+import ./learner { fill, hand_in, open_lesson, path, solve, tile }
 
 with test_tabs
 
@@ -29,17 +29,6 @@ test "the last lesson leads back to the first one that's unfinished" {
   tab = open_lesson(12)
   solve(tab)
   expect tab.is_visible("Go on to lesson 1")
-}
-
-test "unfinished work is only swept away after asking" {
-  tab = open_lesson(2)
-  tab.click(gap(1, 0))
-  tab.click(tile(6))
-  tab.click("Keep going")
-  expect tab.is_visible("4 of 5 gaps left")
-  tab.click(tile(6))
-  tab.click("Sweep it away")
-  expect tab.is_visible("16 of 16 gaps left") and tab.attribute(tile(6), "aria-current") == "step"
 }
 
 test "a kolam is only recorded once, so it never takes back its tile from a newer one" {
@@ -77,4 +66,12 @@ test "the twelfth kolam finishes the doorstep, and the next visit starts again f
   )
   tab.reload()
   expect tab.is_visible("Lesson 1 of 12") and tab.count(css("nav .flour")) == 12
+}
+
+test "after a kolam is finished, the next visit opens the next lesson" {
+  tab = open_tab("/")
+  _ = fill(tab, :mirror)
+  hand_in(tab)
+  tab.reload()
+  expect tab.is_visible("Lesson 2 of 12")
 }

@@ -46,6 +46,14 @@ pub fn turns_in_row(drawing: Str, x: Int, y: Int) -> Bool {
     and drawing.contains("M{right} {bottom}A7.07 7.07 0 0 1 {right} {top}")
 }
 
+// The gaps in the first four rows of lesson 9's grid, with an x for each one that's crossed.
+pub fn top_rows(drawing: Str) -> Text {
+  rows: List<(Int, List<Int>)> = [(-5, [0]), (-4, [-1, 1]), (-3, [-2, 0, 2]), (-2, [-3, -1, 1, 3])]
+  rows
+    .map(((y, xs)) => xs.map(x => if crosses(drawing, x, y) { "x" } else { "-" }).join(""))
+    .join(" ")
+}
+
 // Where the gap at (x, y) is copied from, by each way of completing a pattern.
 pub type Way = mirror | half_turn | two_mirrors | quarter_turn
 

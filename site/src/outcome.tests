@@ -1,3 +1,4 @@
+// Handing in, mending, and comparing a kolam with the answer.
 import test_tabs { BrowserTab, css }
 import ./learner {
   Way, caption, crosses, fill, gap, hand_in, hidden_gaps, main_button, open_lesson, path, solve,

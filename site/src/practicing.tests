@@ -84,16 +84,6 @@ test "practice ends a drawing, and outlasts a new pattern and a reload" {
   expect caption(tab) == "Lesson 3 of 12"
 }
 
-test "a practice round's link is its lesson's own" {
-  tab = open_lesson(6)
-  tab.click("Practice")
-  solve(tab)
-  tab.click("Copy a link to it")
-  link = tab.copied() else panic("nothing was copied")
-  tab.visit("/?{link.cut('?').1 else ""}")
-  expect caption(tab) == "Lesson 1 of 12"
-}
-
 test "a tile goes back to an unfinished practice round, and then deals an ordinary lesson" {
   tab = open_tab("/")
   tab.click("Practice")

@@ -1,3 +1,4 @@
+// The record, as it's shown on the page.
 import test_tabs { BrowserTab, css, open_tab, wait }
 import ./learner {
   fill, gap, hand_in, key_in, kolam_on_tile, main_button, open_lesson, path, read_answer, row, rows,
@@ -90,22 +91,6 @@ test "a yellow ring is only a slip, unless the page says that a mirror was used"
   hand_in(tab)
   expect tab.count(css(".board .mix-up")) == 1 and tab.is_visible("1 gap to mend")
   expect row(tab, :quarter_turn) == "slipped"
-}
-
-test "the learner is told when a try can't be saved, and mending still doesn't replace it" {
-  tab = open_lesson(2)
-  _ = fill(tab, :mirror)
-  tab.set_storage_full(true)
-  tab.click("Draw the line")
-  expect tab.has_text(css("body"), "Your changes couldn't be saved on this device.")
-  wait(6s)
-  expect row(tab, :half_turn) == "mixed up"
-
-  tab.set_storage_full(false)
-  tab.click("Mend it")
-  solve(tab)
-  tab.reload()
-  expect row(tab, :half_turn) == "mixed up"
 }
 
 type OneOrTwo = Int where 1 <= it <= 2

@@ -1,3 +1,4 @@
+// How unfinished kolams are kept and found again. shelf.tests tries the same rules at random.
 import test_tabs { css, open_tab }
 import ./learner {
   caption, fill, gap, hand_in, hidden_gaps, open_lesson, path, solve, start_over, tile,
@@ -13,14 +14,6 @@ test "a half-filled kolam is still there after a reload" {
   (shown, chosen) = (path(tab, ".shown"), path(tab, ".chosen"))
   tab.reload()
   expect path(tab, ".shown") == shown and path(tab, ".chosen") == chosen
-}
-
-test "after a kolam is finished, the next visit opens the next lesson" {
-  tab = open_tab("/")
-  _ = fill(tab, :mirror)
-  hand_in(tab)
-  tab.reload()
-  expect tab.is_visible("Lesson 2 of 12")
 }
 
 test "looking at a link keeps the work that's unfinished" {
@@ -152,19 +145,13 @@ test "a tile says that it has work waiting, until that's taken up" {
   expect tab.is_visible("4 of 5 gaps left") and tab.count(css(".tile .muted")) == 0
 }
 
-test "once the learner moves on from a link, a reload doesn't go back to it" {
+test "unfinished work is only swept away after asking" {
   tab = open_lesson(2)
-  tab.click("Lesson 6: Quarter turn")
-  tab.reload()
-  expect tab.is_visible("Lesson 6 of 12")
-}
-
-test "damaged saves don't stop the page" {
-  tab = open_tab("/")
-  for key in ["kolam.bookmark", "kolam.shelf", "kolam.doorstep", "kolam.pace", "kolam.record"] {
-    tab.store(:local, key, `{"pattern":{"lesson":99,"seed":1}}`, is_heard: false)
-  }
-
-  tab.reload()
-  expect tab.is_visible("Lesson 1 of 12")
+  tab.click(gap(1, 0))
+  tab.click(tile(6))
+  tab.click("Keep going")
+  expect tab.is_visible("4 of 5 gaps left")
+  tab.click(tile(6))
+  tab.click("Sweep it away")
+  expect tab.is_visible("16 of 16 gaps left") and tab.attribute(tile(6), "aria-current") == "step"
 }

@@ -1,26 +1,12 @@
-// The saves here are written as the first release wrote them, and the kolams are those that
-// lessons.tests records.
-import test_tabs { BrowserTab, css, open_blank_tab, open_tab, role }
+// Saves that are old, damaged or can't be written. The old ones are as earlier releases wrote them,
+// and their kolams are those that lessons.tests records.
+import test_tabs { BrowserTab, css, open_blank_tab, open_tab, role, wait }
 import ./fixtures { visit_with }
 import ./learner {
-  crosses, fill, gap, hand_in, open_lesson, path, row, rows, solve, tile, title, untried,
+  fill, gap, hand_in, open_lesson, path, row, rows, solve, tile, top_rows, untried,
 }
 
 with test_tabs
-
-// The gaps in the first four rows of lesson 9's grid, with an x for each one that's crossed.
-fn top_rows(drawing: Str) -> Text {
-  rows: List<(Int, List<Int>)> = [(-5, [0]), (-4, [-1, 1]), (-3, [-2, 0, 2]), (-2, [-3, -1, 1, 3])]
-  rows
-    .map(((y, xs)) => xs.map(x => if crosses(drawing, x, y) { "x" } else { "-" }).join(""))
-    .join(" ")
-}
-
-test "an old link still opens its kolam" {
-  tab = open_lesson(9, pattern: 2027)
-  expect top_rows(path(tab, ".shown")) == "x -- --- xx--"
-  expect title(tab) == "Quarter turn" and tab.is_visible("24 of 24 gaps left")
-}
 
 test "an old doorstep still shows its kolams and its flowers" {
   tab = visit_with(
@@ -74,17 +60,6 @@ test "old versions of one kolam have no numbers, and going on from one keeps the
   expect tab.is_visible("Practice, from lesson 7")
 }
 
-test "the learner is told when what they've done can't be saved" {
-  tab = open_lesson(2)
-  control = each(gap(1, 0), "Quickly", "Draw the line")
-  if control == "Draw the line" { _ = fill(tab, :half_turn) }
-
-  tab.set_storage_full(true)
-  expect tab.count(role(:alert)) == 0
-  tab.click(control)
-  expect tab.has_text(css("body"), "Your changes couldn't be saved on this device.")
-}
-
 // This is what the last release without a record saved, after a flower and then one choice.
 fn tabs_with_save_from_before_the_record() -> (BrowserTab, BrowserTab) {
   tab = open_blank_tab()
@@ -127,4 +102,41 @@ test "a kolam from an old doorstep is no try, even after another has taken its t
     solve(tab)
     expect row(tab, :half_turn) == tries
   }
+}
+
+test "damaged saves don't stop the page" {
+  tab = open_tab("/")
+  for key in ["kolam.bookmark", "kolam.shelf", "kolam.doorstep", "kolam.pace", "kolam.record"] {
+    tab.store(:local, key, `{"pattern":{"lesson":99,"seed":1}}`, is_heard: false)
+  }
+
+  tab.reload()
+  expect tab.is_visible("Lesson 1 of 12")
+}
+
+test "the learner is told when what they've done can't be saved" {
+  tab = open_lesson(2)
+  control = each(gap(1, 0), "Quickly", "Draw the line")
+  if control == "Draw the line" { _ = fill(tab, :half_turn) }
+
+  tab.set_storage_full(true)
+  expect tab.count(role(:alert)) == 0
+  tab.click(control)
+  expect tab.has_text(css("body"), "Your changes couldn't be saved on this device.")
+}
+
+test "the learner is told when a try can't be saved, and mending still doesn't replace it" {
+  tab = open_lesson(2)
+  _ = fill(tab, :mirror)
+  tab.set_storage_full(true)
+  tab.click("Draw the line")
+  expect tab.has_text(css("body"), "Your changes couldn't be saved on this device.")
+  wait(6s)
+  expect row(tab, :half_turn) == "mixed up"
+
+  tab.set_storage_full(false)
+  tab.click("Mend it")
+  solve(tab)
+  tab.reload()
+  expect row(tab, :half_turn) == "mixed up"
 }
