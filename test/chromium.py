@@ -68,8 +68,8 @@ class Tab:
             raise RuntimeError(f"{code}: {reply['result'].get('description')}")
         return reply["result"].get("value")
 
-    def open_lesson(self, lesson):
-        """Opens a lesson's pattern 1, in a new profile that has nothing saved."""
+    def open_lesson(self, lesson, pattern=1):
+        """Opens a lesson's pattern, in a new profile that has nothing saved."""
         self.session = {}
         if self.profile:
             self.call("Target.disposeBrowserContext", **self.profile)
@@ -82,7 +82,7 @@ class Tab:
         self.resize(1280, 800)
         self.call("Emulation.setEmulatedMedia",
                   features=[{"name": "prefers-reduced-motion", "value": "no-preference"}])
-        self.call("Page.navigate", url=f"{self.origin}/?lesson={lesson}&pattern=1")
+        self.call("Page.navigate", url=f"{self.origin}/?lesson={lesson}&pattern={pattern}")
         while not self.run("return !!document.querySelector('.board .gap')"):
             pass
         self.run(HIDE_GRAIN)
@@ -91,6 +91,10 @@ class Tab:
     def resize(self, width, height, is_phone=False):
         self.call("Emulation.setDeviceMetricsOverride",
                   width=width, height=height, deviceScaleFactor=1, mobile=is_phone)
+
+    def release_timers(self):
+        """Lets the timers that are set from now on fire, however long they are."""
+        self.run("window.setTimeout = setTimer")
 
     def force_colors(self, scheme):
         """Turns on a high-contrast theme, which is "light" or "dark"."""

@@ -1,5 +1,5 @@
 #!/usr/bin/env python3
-"""Checks the built page in Chromium at a phone's width, with a record that's very long."""
+"""Checks the built page in Chromium on a phone's screen, and with a record that's very long."""
 import json
 import sys
 import unittest
@@ -24,6 +24,16 @@ class Diamonds(unittest.TestCase):
         sides = each(".gap", "['width', 'height'].map(side => getComputedStyle(it, '::after')[side])")
         self.assertEqual(len(sides), 27)
         self.assertGreaterEqual(min(float(it.removesuffix("px")) for pair in sides for it in pair), 10)
+
+
+class Board(unittest.TestCase):
+    def test_on_its_side_it_shrinks_from_the_hand_in_until_there_are_gaps_to_fill(self):
+        tab.open_lesson(11, pattern=5)
+        tab.resize(667, 331, is_phone=True)
+        for button, width in [("Cross the rest", 576), ("Draw the line", 323),
+                              ("Skip to the end", 323), ("Mend it", 576)]:
+            tab.click(button)
+            self.assertEqual(each(".board", "it.getBoundingClientRect().width"), [width])
 
 
 class Tools(unittest.TestCase):

@@ -1,6 +1,6 @@
 // Which kolam a link opens. Copying one is in sharing.tests.
 import test_tabs
-import ./learner { caption, open_lesson, path, solve, title, top_rows }
+import ./learner { caption, gap, open_lesson, path, solve, title, top_rows, waiting_tiles }
 
 with test_tabs
 
@@ -32,4 +32,17 @@ test "a practice round's link is its lesson's own" {
   link = tab.copied() else panic("nothing was copied")
   tab.visit("/?{link.cut('?').1 else ""}")
   expect caption(tab) == "Lesson 1 of 12"
+}
+
+test "a link with a number that's missing or out of range opens the kolam that was played last" {
+  tab = open_lesson(7, pattern: 42)
+  tab.click(gap(1, 0))
+  for address in ["/?lesson=2", "/?lesson=2&pattern=1000000", "/?lesson=0&pattern=1"] {
+    tab.visit(address)
+    expect caption(tab) == "Lesson 7 of 12" and tab.is_visible("13 of 14 gaps left")
+  }
+
+  tab.visit("/?lesson=2&pattern=999999")
+  expect caption(tab) == "Lesson 2 of 12" and tab.is_visible("5 of 5 gaps left")
+  expect waiting_tiles(tab) == [7]
 }

@@ -1,7 +1,8 @@
 // Handing in, mending, and comparing a kolam with the answer.
 import test_tabs { BrowserTab, css }
 import ./learner {
-  Way, caption, crosses, fill, gap, hand_in, hidden_gaps, main_button, open_lesson, path, solve,
+  Way, caption, crosses, fill, gap, hand_in, hidden_gaps, main_button, open_lesson, path,
+  shows_one_flower, solve,
 }
 
 with test_tabs
@@ -161,4 +162,13 @@ test "a slip in the far quarter leaves the comparison alone" {
   expect tab.texts(css(".parts dd")) == ["Correct", "1 slip", "Correct"]
   tab.click("If mirrored")
   expect compared_crossings(tab, [(3, 2), (2, 3)]) == [(2, 3)] and not speaks_of_far_quarter(tab)
+}
+
+test "the README's example is finished with a flower" {
+  tab = open_lesson(2)
+  for state in ["open", "cross"] { tab.click("Row 3, between columns 2 and 3: {state}") }
+  tab.click("Cross the rest")
+  hand_in(tab)
+  expect tab.is_visible("The kolam is complete.") and shows_one_flower(tab)
+  expect tab.is_visible("One unbroken line goes round all 9 dots.")
 }

@@ -3,7 +3,7 @@
 import test_tabs { BrowserTab, css, open_blank_tab, open_tab, role, wait }
 import ./fixtures { visit_with }
 import ./learner {
-  fill, gap, hand_in, open_lesson, path, row, rows, solve, tile, top_rows, untried,
+  fill, gap, hand_in, open_lesson, path, row, rows, solve, tile, top_rows, untried, waiting_tiles,
 }
 
 with test_tabs
@@ -46,6 +46,18 @@ test "an old unfinished kolam outlasts a link, and doesn't come back once it's s
   tab.click("Sweep it away")
   tab.reload()
   expect tab.is_visible("24 of 24 gaps left") and tab.count(css(".tile .muted")) == 0
+}
+
+test "an old unfinished kolam is still in progress once its only choice is cleared" {
+  tab = visit_with(
+    "kolam.bookmark",
+    `{"pattern":{"lesson":9,"seed":2027},"choices":[[{"x":1,"y":-4},"cross"]]}`,
+  )
+  tab.press_in(gap(1, -4), "backspace")
+  expect tab.is_visible("24 of 24 gaps left")
+  tab.visit("/?lesson=1&pattern=1")
+  tab.click(gap(1, 0))
+  expect waiting_tiles(tab) == [9]
 }
 
 test "old versions of one kolam have no numbers, and going on from one keeps the other" {

@@ -1,8 +1,9 @@
 // How unfinished kolams are kept and found again. shelf.tests tries the same rules at random.
 import test_tabs { css, open_tab }
+import ./fixtures { visit_with }
 import ./learner {
-  caption, fill, gap, hand_in, hidden_gaps, open_lesson, path, solve, start_over, tile,
-  waiting_tiles,
+  caption, fill, gap, hand_in, hidden_gaps, open_lesson, path, row, shows_no_flower, solve,
+  start_over, tile, waiting_tiles,
 }
 
 with test_tabs
@@ -154,4 +155,53 @@ test "unfinished work is only swept away after asking" {
   tab.click(tile(6))
   tab.click("Sweep it away")
   expect tab.is_visible("16 of 16 gaps left") and tab.attribute(tile(6), "aria-current") == "step"
+}
+
+test "a saved shelf opens its last kolam, and an emptied practice round waits on its tile" {
+  tab = visit_with(
+    "kolam.shelf",
+    `{"bookmarks":[{"pattern":{"lesson":7,"seed":42},"choices":[],"is_begun":true,"is_practice":true,"version":2},{"pattern":{"lesson":2,"seed":1},"choices":[[{"x":1,"y":2},"turn"]],"is_begun":true,"is_practice":false,"version":3}],"versions_made":3}`,
+  )
+  expect caption(tab) == "Lesson 2 of 12" and tab.is_visible("4 of 5 gaps left")
+  expect waiting_tiles(tab) == [7]
+  tab.click("Cross the rest")
+  hand_in(tab)
+  expect tab.is_visible("The kolam is complete.") and shows_no_flower(tab)
+  expect row(tab, :half_turn) == "helped"
+
+  tab.click(tile(7))
+  expect not tab.is_visible("Sweep this kolam away?")
+  expect caption(tab) == "Practice, from lesson 7" and tab.is_visible("14 of 14 gaps left")
+}
+
+test "a second look and a wrong hand-in don't count as play, and mending does" {
+  a = open_lesson(2)
+  a.click("Cross the rest")
+  open_lesson(7, pattern: 42).click(gap(1, 0))
+  a.click("Look again")
+  hand_in(a)
+  expect a.is_visible("1 gap to mend")
+  before = open_tab("/")
+  expect caption(before) == "Lesson 7 of 12" and before.is_visible("13 of 14 gaps left")
+
+  a.click("Mend it")
+  after = open_tab("/")
+  expect caption(after) == "Lesson 2 of 12" and after.is_visible("1 of 5 gaps left")
+}
+
+test "a kolam that's on its tile is in progress from its first choice until it's finished" {
+  a = open_lesson(2)
+  solve(a)
+  a.visit("/?lesson=2&pattern=11")
+  b = open_lesson(7, pattern: 42)
+  expect waiting_tiles(b) == []
+  a.click(gap(1, 0))
+  a.click("Undo")
+  expect waiting_tiles(b) == [2]
+
+  solve(a)
+  expect a.count(css(".praise")) == 0 and row(a, :half_turn) == "right, helped"
+  for tab in [a, b] {
+    expect tab.name_of(tile(2)) == "Lesson 2: Half turn, finished with a flower"
+  }
 }
