@@ -213,12 +213,12 @@ class Copies(unittest.TestCase):
                     self.assertAlmostEqual(b - d, -1, delta=0.01)
 
 
-class FinishedLine(unittest.TestCase):
+class DrawnLine(unittest.TestCase):
     def test_it_draws_itself_from_nothing_in_the_time_that_the_page_waits(self):
         tab.open_lesson(3)
         gaps = hidden_gaps()
         hand_in_crossings()
-        time = tab.run("return parseFloat(document.querySelector('.finished').style.animationDuration)")
+        time = tab.run("return parseFloat(document.querySelector('.drawn').style.animationDuration)")
 
         def gaps_reached(share):
             tab.seek(share * time)

@@ -45,7 +45,7 @@ claim before Record.add(_, made) {
 
 // A round only leaves the board if it had no work to lose, or the learner agreed to lose it.
 claim before game.start(_) {
-  game.is_solved or game.attempt.choices.is_empty() or dialog.confirm returned true
+  game.is_marked_finished or game.attempt.choices.is_empty() or dialog.confirm returned true
 }
 
 // Starting over never deals, and only takes the learner's choices once they've agreed.

@@ -56,7 +56,7 @@ pub fn Attempt.cross_the_rest(edit self) {
 }
 
 // The shown portion joined to the learner's choices, once there's one in every hidden gap.
-pub fn Attempt.finished(self) -> Kolam? {
+pub fn Attempt.full_kolam(self) -> Kolam? {
   claim (result is none) == any gap: Point { @puzzle.hides(gap) and not @choices.has(gap) }
   claim if result is some(kolam) {
     kolam.grid == @puzzle.target.grid and every gap: Point {

@@ -5,16 +5,16 @@ fn small_attempt() -> Attempt {
   Attempt(generator.generate(:small_square, Symmetry { portion: :half, method: :turning }, 1))
 }
 
-test "an attempt is finished only while every hidden gap has a choice" {
+test "an attempt is full only while every hidden gap has a choice" {
   var attempt = small_attempt()
   for gap in attempt.open_gaps() {
-    expect attempt.finished() is none
+    expect attempt.full_kolam() is none
     attempt.choose(gap, attempt.puzzle.target.at(gap))
   }
 
-  expect attempt.finished() == attempt.puzzle.target
+  expect attempt.full_kolam() == attempt.puzzle.target
   attempt.choose(Point { x: 1, y: 0 }, none)
-  expect attempt.finished() is none
+  expect attempt.full_kolam() is none
 }
 
 test "the shown portion, the dots and the rim can't be chosen in" {

@@ -18,10 +18,10 @@ svg { display: block; width: 100% }
   .shown.fading { opacity: 1 }
 }
 
-[data-stage="drawing"] .finished path { animation: linear both; animation-duration: inherit }
-[data-stage="drawing"] .finished .line { stroke-dasharray: 1 2; animation-name: draw }
+[data-stage="drawing"] .drawn path { animation: linear both; animation-duration: inherit }
+[data-stage="drawing"] .drawn .line { stroke-dasharray: 1 2; animation-name: draw }
 
-[data-stage="drawing"] .finished .fingertip {
+[data-stage="drawing"] .drawn .fingertip {
   stroke: var(--turmeric);
   stroke-width: 3;
   stroke-dasharray: 0 2;
@@ -33,11 +33,11 @@ svg { display: block; width: 100% }
 
 /* A right answer is colored in. The even-odd rule fills just the cells that hold a dot. */
 .color { fill: var(--wash); fill-rule: evenodd; opacity: 0 }
-.solved .color { opacity: 1; transition: opacity 1.2s }
-.solved:not(.comparing) :global(.guides) { opacity: 0; transition: opacity 1.2s }
+.finished .color { opacity: 1; transition: opacity 1.2s }
+.finished:not(.comparing) :global(.guides) { opacity: 0; transition: opacity 1.2s }
 
 .copied { stroke: var(--turmeric) }
 .copied.answer { stroke: var(--leaf) }
-.comparing .finished { opacity: 0.35 }
+.comparing .drawn { opacity: 0.35 }
 .comparing :global(.mark) { fill: none; stroke-width: 0.4 }
 .comparing .color { opacity: 0; transition: none }

@@ -16,12 +16,12 @@ pub view Board() {
     id="board"
     class="board floor"
     data-stage={game.stage.name}
-    class.solved={game.is_solved}
+    class.finished={game.is_marked_finished}
     class.comparing={review.acted_out is not none}
   >
     <svg viewBox={strokes.view_box(@grid)} aria-hidden="true">
       <Guides symmetry={game.puzzle.symmetry} extent={strokes.extent(@grid)}/>
-      if game.stage == :filling { <Unfinished/> } else { <Finished/> }
+      if game.stage == :filling { <FillingLines/> } else { <DrawnLines/> }
       if review.acted_out is some(method) { <Comparison method={method}/> }
       <path class="dots" d={strokes.dots(@grid)}/>
       if game.stage == :marked and game.drawn is some(drawn) { <Marks drawn={drawn}/> }
@@ -37,7 +37,7 @@ pub view Board() {
   </div>
 }
 
-view Unfinished() {
+view FillingLines() {
   live target = game.puzzle.target
 
   <path class="flour rim" d={strokes.rim(@target.grid)}/>
@@ -53,12 +53,13 @@ view Unfinished() {
   <path class="flour chosen" d={strokes.chosen(game.attempt)}/>
 }
 
-// Each loop is said to be 1 long, so that one animation of its dashes draws any of them.
-view Finished() {
+// The kolam that was handed in, right or wrong. Each loop is said to be 1 long, so that one
+// animation of its dashes draws any of them.
+view DrawnLines() {
   live paths = game.lines.map(line => strokes.whole_loop(line))
 
   <path class="color" d={@paths.join("")}/>
-  <g class="finished" style.animation-duration="{game.drawing_time.ms()}ms">
+  <g class="drawn" style.animation-duration="{game.drawing_time.ms()}ms">
     for i, path in @paths key i {
       <path class="flour line" d={path} pathLength="1"/>
       if game.stage == :drawing { <path class="flour fingertip" d={path} pathLength="1"/> }

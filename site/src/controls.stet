@@ -28,7 +28,7 @@ pub view Controls() {
       </button>
     </div>
     <Progress/>
-    <button class="primary" disabled={game.gaps_left > 0} on.click={game.finish()}>
+    <button class="primary" disabled={game.gaps_left > 0} on.click={game.hand_in()}>
       "Draw the line"
     </button>
     <Fading/>

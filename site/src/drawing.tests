@@ -23,7 +23,7 @@ test "the verdict waits for the line, unless that's skipped" {
   expect tab.count(css(".fingertip")) == 0 and tab.is_visible("The kolam is complete.")
 }
 
-test "someone who asks for less motion gets the finished line at once" {
+test "someone who asks for less motion gets the whole line at once" {
   tab = open_lesson(1)
   tab.set_reduced_motion(true)
   _ = fill(tab, :mirror)
@@ -47,12 +47,12 @@ test "nothing gives the verdict away in the tab that's drawing, though another t
   tab.click("Draw the line")
   tab.press("d")
   wait(1s)
-  expect doorstep(tab) == before and tab.count(css(".solved")) == 0
+  expect doorstep(tab) == before and tab.count(css(".board.finished")) == 0
   expect other.name_of(tile(2)) == "Lesson 2: Half turn, finished with a flower"
 
   if each(false, true) { tab.click("Skip to the end") } else { wait(5s) }
   expect doorstep(tab) == doorstep(other) and doorstep(tab) != before
-  expect tab.count(css(".solved")) == 1
+  expect tab.count(css(".board.finished")) == 1
 }
 
 test "while a line is drawn, the record holds still, whatever another tab hands in" {

@@ -29,7 +29,9 @@ pub live gaps_left = @attempt.open_gaps().size
 pub live drawn = @round.drawn()
 pub live lines = @drawn.map(kolam => loops.trace(kolam)) else []
 pub live mistakes = @round.mistakes()
-pub live is_solved = @stage == :marked and @round.finished() is not none
+
+// A right kolam is finished at its hand-in, but the page only says so once its line is drawn.
+pub live is_marked_finished = @stage == :marked and @round.finished() is not none
 
 // A view with this key starts afresh for a new pattern, and for one that's started over.
 var times_started_over = 0
@@ -84,11 +86,11 @@ pub fn take_back() { @round.take_back() }
 pub fn look_again() { @round.look_again() }
 pub fn end_fade() { @round.end_fade() }
 
-pub fn finish() {
+pub fn hand_in() {
   if @stage != :filling { return }
   @doorstep_before_drawing = progress.doorstep
   @record_before_drawing = progress.record
-  @round = progress.take_in(@round)
+  @round = progress.hand_in(@round)
   if Window.matches_media("(prefers-reduced-motion)") { end_drawing() }
 }
 
@@ -150,7 +152,7 @@ pub action start_over() {
 // A kolam that's still being drawn is marked first, since only a wrong one has anything to lose.
 fn may_sweep() -> Bool {
   end_drawing()
-  if @is_solved or @attempt.choices.is_empty() { return true }
+  if @is_marked_finished or @attempt.choices.is_empty() { return true }
   await agrees_to_sweep()
 }
 

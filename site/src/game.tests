@@ -1,9 +1,7 @@
 // Plays the page at random, beside a plain model of the README's rules. Round's claims can't say
 // that a button, a key or a timer calls the right method, so this does.
 import test_tabs { BrowserTab, css, wait }
-import ./learner {
-  gap, hand_in, is_gone, is_in_full_view, key_in, open_lesson, read_answer, small_gaps,
-}
+import ./learner { gap, is_gone, is_in_full_view, key_in, open_lesson, read_answer, small_gaps }
 
 with test_tabs
 
@@ -65,7 +63,7 @@ fn Model.look(edit self) {
 
 // Fills the gaps that are open rightly, and hands the kolam in. If it's wrong, this looks at the
 // answer and goes back to mend it. If it's right, this goes on to another pattern.
-fn finish_round(tab: BrowserTab, edit model: Model, answer: Map<(Int, Int), Text>) -> Bool {
+fn fill_and_hand_in(tab: BrowserTab, edit model: Model, answer: Map<(Int, Int), Text>) -> Bool {
   right_states = answer.values()
   var open_gaps = Set<(Int, Int)>()
   for i, place in small_gaps {
@@ -75,7 +73,7 @@ fn finish_round(tab: BrowserTab, edit model: Model, answer: Map<(Int, Int), Text
   }
 
   key_in(tab, answer.filter((place, _) => open_gaps.has(place)))
-  hand_in(tab)
+  learner.hand_in(tab)
   is_right = model.states == right_states
   expect tab.is_visible("The kolam is complete.") == is_right
   expect (tab.count(css(".praise")) == 1) == (is_right and model.can_earn_flower)
@@ -148,7 +146,7 @@ fn play(steps: [Step]) {
       }
       :hand_in => {
         could_earn_flower = model.can_earn_flower
-        if finish_round(tab, edit model, answer) {
+        if fill_and_hand_in(tab, edit model, answer) {
           has_flower = has_flower or could_earn_flower
           answer = read_answer(tab, :half_turn, small_gaps)
         }

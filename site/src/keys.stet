@@ -5,7 +5,7 @@ import ./game
 import ./grid { Point }
 
 pub type GapAction = cross | turn | clear
-pub type PageAction = look_again | undo | cross_the_rest | finish
+pub type PageAction = look_again | undo | cross_the_rest | hand_in
 
 // These act on the gap that has the focus.
 pub const gap_commands: List<Command<GapAction>> = [
@@ -18,7 +18,7 @@ pub const page_commands: List<Command<PageAction>> = [
   Command { id: :look_again, label: "Look again", keys: "l" },
   Command { id: :undo, label: "Undo", keys: "mod+z" },
   Command { id: :cross_the_rest, label: "Cross the rest", keys: "r" },
-  Command { id: :finish, label: "Draw the line", keys: "d" },
+  Command { id: :hand_in, label: "Draw the line", keys: "d" },
 ]
 
 var gap_listener = shortcuts.Listener()
@@ -29,7 +29,7 @@ pub fn press_on_page(key: KeyEvent) {
     :look_again => game.look_again()
     :undo => game.take_back()
     :cross_the_rest => game.cross_the_rest()
-    :finish => game.finish()
+    :hand_in => game.hand_in()
   }
 }
 

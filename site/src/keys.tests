@@ -53,7 +53,7 @@ test "a gap can be cleared, and that can be undone" {
   expect tab.is_visible("4 of 5 gaps left")
 }
 
-test "keys can't hand in an unfinished kolam, or change one that's been handed in" {
+test "keys can't hand in a kolam with a gap open, or change one that's been handed in" {
   tab = open_lesson(2)
   tab.press("d")
   expect tab.is_visible("5 of 5 gaps left")

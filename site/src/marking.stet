@@ -1,4 +1,4 @@
-// Compares a finished kolam with its target, and works out what went wrong.
+// Compares a kolam that was handed in with its target, and works out what went wrong.
 import ./grid { Point }
 import ./kolam { Kolam }
 import ./puzzle { Puzzle, complete }

@@ -32,7 +32,7 @@ fn present_drawing(skip_button: HTMLElement) {
 pub view Outcome(drawn: Kolam) {
   <section class="stack outcome">
     <h3 tabindex="-1" autofocus>{feedback.headline(game.puzzle, drawn)}</h3>
-    if game.is_solved {
+    if game.is_marked_finished {
       <p>{feedback.loop_count(game.lines.size, drawn.grid.dots().size)}</p>
       if game.is_unaided {
         <p class="praise"><Flower/>"Right first time, with no second look. That earns a flower."</p>

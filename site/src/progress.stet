@@ -7,8 +7,8 @@ import ./record { Record }
 import ./round { Round }
 import ./shelf { Shelf }
 
-live saved = storage.slot("kolam.doorstep", Doorstep())
-pub live doorstep = @saved.value
+live saved_doorstep = storage.slot("kolam.doorstep", Doorstep())
+pub live doorstep = @saved_doorstep.value
 
 // Earlier releases kept no record, but the kolams on their doorsteps have had their first hand-ins.
 live first_record =
@@ -50,7 +50,7 @@ pub fn is_on_doorstep(pattern: Pattern) -> Bool {
 pub fn has_tried(pattern: Pattern) -> Bool { @record.has_tried(pattern) }
 
 // The flower is decided by what's saved at this moment, since another tab may have added to it.
-pub fn take_in(take round: Round) -> Round {
+pub fn hand_in(take round: Round) -> Round {
   if round.stage != :filling { return round }
   round.hand_in(has_tried(round.pattern) or is_on_doorstep(round.pattern))
   save_hand_in(round)
@@ -60,8 +60,8 @@ pub fn take_in(take round: Round) -> Round {
 // This takes the round itself, so that no caller can keep a wrong kolam or award a flower. The
 // try goes first, or a first record would take this kolam for an old one.
 fn save_hand_in(round: Round) {
-  handed_in = round.graded() else return
-  @saved_record.change(it => it.add(handed_in))
+  made = round.graded() else return
+  @saved_record.change(it => it.add(made))
   kolam = round.finished() else return
-  @saved.change(it => it.add(round.pattern.lesson, kolam))
+  @saved_doorstep.change(it => it.add(round.pattern.lesson, kolam))
 }

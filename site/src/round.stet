@@ -193,9 +193,9 @@ pub fn Round.end_drawing(edit self) {
 // The learner's own kolam, once they've handed it in.
 pub fn Round.drawn(self) -> Kolam? {
   claim (result is none) == (@stage == :filling)
-  claim if result is some(kolam) { kolam == @attempt.finished() }
+  claim if result is some(kolam) { kolam == @attempt.full_kolam() }
 
-  if @stage == :filling { none } else { @attempt.finished() }
+  if @stage == :filling { none } else { @attempt.full_kolam() }
 }
 
 pub fn Round.mistakes(self) -> List<Point> {
@@ -268,7 +268,7 @@ fn Round.go_again(edit self, take kept: Map<Point, Choice>) {
   @is_unaided = false
 }
 
-// What goes on the doorstep, from the moment that a right kolam is handed in.
+// A kolam is finished from the moment that it's handed in right. This is what goes on the doorstep.
 pub fn Round.finished(self) -> Finished? {
   claim (result is not none)
     == (@stage != :filling and every gap: Point {

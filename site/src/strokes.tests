@@ -123,8 +123,8 @@ test "the learner's path has their choices, and joins the portion to make their 
     attempt.choose(gap, choices.at(gap))
   }
 
-  finished = attempt.finished() else panic("every gap has a choice")
-  expect strokes_in(portion(target, shown) + chosen(attempt)) == strokes_in(whole_kolam(finished))
+  full = attempt.full_kolam() else panic("every gap has a choice")
+  expect strokes_in(portion(target, shown) + chosen(attempt)) == strokes_in(whole_kolam(full))
 }
 
 test "each dot is drawn in its place" {
