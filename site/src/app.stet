@@ -18,15 +18,16 @@ import ./round { Round }
 import ./scorecard { Scorecard }
 
 // A new round on the same pattern would hide a second look, so every round comes from the dealer.
-claim before Round.new(from) {
+claim before Round.new(from, _) {
   dealer.opening_round returned from
     or dealer.waiting_round returned some(from)
     or dealer.another_pattern returned from.pattern
 }
 
 // A round can't start with the chance of a flower if its answer is there to be copied.
-claim before Round.new(from) {
-  from.is_begun
+claim before Round.new(from, is_flower_ruled_out) {
+  is_flower_ruled_out
+    or from.begun_flag
     or not from.choices.is_empty()
     or progress.is_on_doorstep(from.pattern) returned false
 }

@@ -9,15 +9,15 @@ pub data Bookmark {
   pattern: Pattern,
   choices: Map<Point, Choice> = Map(),
 
-  // The choices can't show this by themselves, since they may all have been taken back.
-  is_begun: Bool = false,
+  // Ask `is_begun()` and not this, since the first release saved choices without it.
+  begun_flag: Bool = false,
   is_practice: Bool = false,
 
   // The shelf numbers each change that it saves, since two tabs' versions may be alike in all else.
   version: Int = 0,
 }
 
-pub Bookmark is Json
+pub Bookmark is Json { begun_flag as "is_begun" }
 
-// A kolam is unfinished work from its first choice on, even if its board has been emptied since.
-pub fn Bookmark.is_in_progress(self) -> Bool { @is_begun or not @choices.is_empty() }
+// A kolam is begun from its first choice on, even if its board has been emptied since.
+pub fn Bookmark.is_begun(self) -> Bool { @begun_flag or not @choices.is_empty() }

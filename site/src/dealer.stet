@@ -7,21 +7,18 @@ import ./puzzle { Puzzle }
 
 // A link comes first, then unfinished work, and then the first lesson that's still to do.
 pub fn opening_round() -> Bookmark {
-  found = if linked_pattern() is some(linked) {
+  if linked_pattern() is some(linked) {
     progress.bookmark_of(linked) else Bookmark { pattern: linked }
   } else {
     progress.bookmarks.last()
       else Bookmark { pattern: any_pattern(progress.doorstep.first_unfinished() else 1) }
   }
-
-  // An answer that's on its tile counts as a look. That isn't saved unless a gap is chosen.
-  Bookmark { ..found, is_begun: found.is_begun or progress.is_on_doorstep(found.pattern) }
 }
 
 // The work that a link or another tab has left waiting in a lesson, apart from what's on the board.
 pub fn waiting_round(lesson: Lesson, on_board: Bookmark?) -> Bookmark? {
   progress.bookmarks.last_where(saved => {
-    saved.pattern.lesson == lesson and saved != on_board and saved.is_in_progress()
+    saved.pattern.lesson == lesson and saved != on_board and saved.is_begun()
   })
 }
 

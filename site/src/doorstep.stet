@@ -2,7 +2,7 @@
 import json { Json }
 import ./lessons { Lesson, Seed }
 
-// A kolam earns a flower if it was right the first time, with no second look.
+// A kolam that was handed in right. flower.stet says when it has a flower.
 pub data Finished { seed: Seed, has_flower: Bool }
 
 pub type Doorstep { pub readonly finished: Map<Lesson, Finished> }

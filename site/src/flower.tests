@@ -1,4 +1,4 @@
-// What earns a flower, and what costs it.
+// What earns a flower and what costs it, as it's played on the page.
 import test_tabs { BrowserTab, css, open_blank_tab, open_tab, wait }
 import ./learner {
   Way, caption, fill, gap, hand_in, is_gone, is_in_full_view, main_button, open_lesson, path, row,

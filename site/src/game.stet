@@ -3,6 +3,7 @@ import widgets/dialog
 import ./bookmark { Bookmark }
 import ./dealer
 import ./doorstep { Doorstep }
+import ./flower
 import ./grid { Point }
 import ./kolam { Choice }
 import ./lessons { Lesson }
@@ -14,13 +15,18 @@ import ./review
 import ./round { Round }
 import ./symmetry { Symmetry }
 
-pub var round = Round(dealer.opening_round())
+pub var round = first_round()
+
+fn first_round() -> Round {
+  from = dealer.opening_round()
+  Round(from, is_flower_ruled_out: flower.is_ruled_out_at_opening(from))
+}
 
 pub live pattern = @round.pattern
 pub live is_practice = @round.is_practice
 pub live attempt = @round.attempt
 pub live stage = @round.stage
-pub live is_unaided = @round.is_unaided
+pub live can_earn_flower = @round.can_earn_flower()
 pub live can_undo = @round.can_undo()
 pub live can_start_over = @round.can_start_over()
 pub live puzzle = @attempt.puzzle
@@ -90,7 +96,8 @@ pub fn hand_in() {
   if @stage != :filling { return }
   @doorstep_before_drawing = progress.doorstep
   @record_before_drawing = progress.record
-  @round = progress.hand_in(@round)
+  @round.hand_in(flower.is_ruled_out_at_hand_in(@round.pattern))
+  progress.save_hand_in(@round)
   if Window.matches_media("(prefers-reduced-motion)") { end_drawing() }
 }
 

@@ -34,7 +34,7 @@ pub view Outcome(drawn: Kolam) {
     <h3 tabindex="-1" autofocus>{feedback.headline(game.puzzle, drawn)}</h3>
     if game.is_marked_finished {
       <p>{feedback.loop_count(game.lines.size, drawn.grid.dots().size)}</p>
-      if game.is_unaided {
+      if game.can_earn_flower {
         <p class="praise"><Flower/>"Right first time, with no second look. That earns a flower."</p>
       }
       <Compare/>

@@ -49,17 +49,9 @@ pub fn is_on_doorstep(pattern: Pattern) -> Bool {
 
 pub fn has_tried(pattern: Pattern) -> Bool { @record.has_tried(pattern) }
 
-// The flower is decided by what's saved at this moment, since another tab may have added to it.
-pub fn hand_in(take round: Round) -> Round {
-  if round.stage != :filling { return round }
-  round.hand_in(has_tried(round.pattern) or is_on_doorstep(round.pattern))
-  save_hand_in(round)
-  round
-}
-
 // This takes the round itself, so that no caller can keep a wrong kolam or award a flower. The
 // try goes first, or a first record would take this kolam for an old one.
-fn save_hand_in(round: Round) {
+pub fn save_hand_in(round: Round) {
   made = round.graded() else return
   @saved_record.change(it => it.add(made))
   kolam = round.finished() else return

@@ -1,4 +1,4 @@
-// One go at one pattern, from the first look to the marking. The rule for a flower is kept here.
+// One go at one pattern, from the first look to the marking.
 import extra/undo
 import ./attempt { Attempt }
 import ./bookmark { Bookmark }
@@ -23,8 +23,10 @@ pub type Round {
   pub readonly stage: Stage = :filling,
   pub readonly sight: Sight = :clear,
 
-  // Whether a right answer would still earn a flower.
-  pub readonly is_unaided: Bool,
+  // These are the two halves of the rule for a flower, which flower.stet gives in full. A round is
+  // unaided until a second look or a second try. It's told if what's saved rules a flower out.
+  is_unaided: Bool,
+  is_flower_ruled_out: Bool,
   history: undo.History<Map<Point, Choice>> = undo.History.new(),
 }
   // The puzzle is the one that the pattern names, and it's only handed in when it's full.
@@ -43,10 +45,13 @@ pub type Round {
   // the hand-in, which says when.
   claim every method {
     @is_unaided
-        == (old @is_unaided
-          and not looks_again(old @sight, @sight)
-          and not tries_again(old @stage, @stage))
-      or (hands_in(old @stage, @stage) and not @is_unaided)
+      == (old @is_unaided
+        and not looks_again(old @sight, @sight)
+        and not tries_again(old @stage, @stage))
+  }
+  claim every method {
+    @is_flower_ruled_out == old @is_flower_ruled_out
+      or (hands_in(old @stage, @stage) and @is_flower_ruled_out)
   }
 
   // The portion only starts to fade at a choice, and never goes without fading first.
@@ -86,46 +91,52 @@ spec fn is_right_at(attempt: Attempt, gap: Point) -> Bool {
 }
 
 // Coming back to a kolam that was begun shows its portion again, so that counts as a second look.
-pub fn Round.new(from: Bookmark) -> Round {
+pub fn Round.new(from: Bookmark, is_flower_ruled_out: Bool = false) -> Round {
   claim result.pattern == from.pattern and result.stage == :filling and result.sight == :clear
-  claim result.is_practice == from.is_practice
-  claim result.is_unaided == (from.choices.is_empty() and not from.is_begun)
+  claim result.is_practice == from.is_practice and result.is_flower_ruled_out == is_flower_ruled_out
+  claim result.is_unaided == (from.choices.is_empty() and not from.begun_flag)
 
   Round {
     pattern: from.pattern,
     is_practice: from.is_practice,
     attempt: Attempt(from.pattern.puzzle(), choices: from.choices),
-    is_unaided: not from.is_in_progress(),
+    is_unaided: not from.is_begun(),
+    is_flower_ruled_out,
   }
 }
 
+// Whether a gap has ever been chosen. The choices can't tell, since they may all have been taken
+// back. But the first one starts the fade, and only a second look or try brings the portion back.
 fn Round.is_begun(self) -> Bool { @sight != :clear or not @is_unaided }
+
+pub fn Round.can_earn_flower(self) -> Bool { @is_unaided and not @is_flower_ruled_out }
 
 // What's saved for the next visit, until the kolam is finished.
 pub fn Round.bookmark(self) -> Bookmark? {
   claim (result is none) == (@finished() is not none)
-  claim if result is some(saved) { saved.is_in_progress() == @is_begun() }
+  claim if result is some(saved) { saved.is_begun() == @is_begun() }
 
   if @finished() is not none { return none }
   Bookmark {
     pattern: @pattern,
     choices: @attempt.choices,
-    is_begun: @is_begun(),
+    begun_flag: @is_begun(),
     is_practice: @is_practice,
   }
 }
 
 // Leaving and coming back loses no work, and is never a way to look again for free.
-pub proof fn coming_back_is_fair(round: Round, saved: Bookmark) {
+pub proof fn coming_back_is_fair(round: Round, saved: Bookmark, is_flower_ruled_out: Bool) {
   require round.bookmark() == saved
 
-  spec resumed = Round(saved)
+  spec resumed = Round(saved, is_flower_ruled_out: is_flower_ruled_out)
   claim resumed.pattern == round.pattern and resumed.is_practice == round.is_practice
   claim every gap: Point {
     resumed.attempt.choices.get(gap) == round.attempt.choices.get(gap)
   }
 
   claim resumed.is_unaided == (round.is_unaided and not looks_again(round.sight, resumed.sight))
+  claim if round.stage != :filling { not resumed.can_earn_flower() }
 }
 
 pub fn Round.can_undo(self) -> Bool { @history.can_undo() }
@@ -175,15 +186,16 @@ pub fn Round.look_again(edit self) {
   @is_unaided = false
 }
 
-// A round can't tell by itself whether its answer was given away outside it.
-pub fn Round.hand_in(edit self, is_given_away: Bool) {
+pub fn Round.hand_in(edit self, is_flower_ruled_out: Bool) {
   claim if is_full(@attempt) { @stage != :filling }
   claim identical(@attempt, old @attempt)
-  claim @is_unaided == (old @is_unaided and not (is_given_away and hands_in(old @stage, @stage)))
+  claim @is_unaided == old @is_unaided
+  claim @is_flower_ruled_out
+    == (old @is_flower_ruled_out or (is_flower_ruled_out and hands_in(old @stage, @stage)))
 
   if @stage != :filling or not @attempt.open_gaps().is_empty() { return }
   @stage = :drawing
-  if is_given_away { @is_unaided = false }
+  if is_flower_ruled_out { @is_flower_ruled_out = true }
 }
 
 pub fn Round.end_drawing(edit self) {
@@ -276,11 +288,11 @@ pub fn Round.finished(self) -> Finished? {
     })
 
   claim if result is some(kolam) {
-    kolam.seed == @pattern.seed and kolam.has_flower == @is_unaided
+    kolam.seed == @pattern.seed and kolam.has_flower == (@is_unaided and not @is_flower_ruled_out)
   }
 
   if @stage == :filling or not @mistakes().is_empty() { return none }
-  Finished { seed: @pattern.seed, has_flower: @is_unaided }
+  Finished { seed: @pattern.seed, has_flower: @can_earn_flower() }
 }
 
 // What goes in the record, from the moment that a kolam is handed in, if it's the pattern's first.

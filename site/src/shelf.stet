@@ -34,9 +34,9 @@ pub fn Shelf.replace(edit self, before: Bookmark?, after: Bookmark?) {
     saved == after or (old @bookmarks.has(saved) and saved != before and was_chosen_in(saved))
   }
 
-  @bookmarks.retain(saved => saved != before and saved != after and saved.is_in_progress())
+  @bookmarks.retain(saved => saved != before and saved != after and saved.is_begun())
   if after is some(newest) { @bookmarks.push(newest) }
 }
 
-// The first release didn't save is_begun.
-spec fn was_chosen_in(saved: Bookmark) -> Bool { saved.is_begun or saved.choices.size > 0 }
+// The first release didn't save the flag.
+spec fn was_chosen_in(saved: Bookmark) -> Bool { saved.begun_flag or saved.choices.size > 0 }
