@@ -16,6 +16,7 @@ import ./progress
 import ./record { Record }
 import ./round { Round }
 import ./scorecard { Scorecard }
+import ./sweeping
 
 // A new round on the same pattern would hide a second look, so every round comes from the dealer.
 claim before Round.new(from, _) {
@@ -50,7 +51,12 @@ claim before game.start(_) {
 }
 
 // Starting over never deals, and only takes the learner's choices once they've agreed.
-claim never uses game.start except [game.open_lesson, game.new_pattern, game.start_practice]
+claim never uses game.start except [
+  sweeping.open_lesson,
+  sweeping.new_pattern,
+  sweeping.start_practice,
+]
+
 claim before Round.start_over(_) { dialog.confirm returned true }
 
 view Page() {
@@ -63,7 +69,7 @@ view Page() {
         <p>"See one part of the pattern. Turn or mirror it in your mind, and draw the rest."</p>
       </hgroup>
       <div class="row">
-        <button class="ghost" on.click={game.new_pattern()}>
+        <button class="ghost" on.click={sweeping.new_pattern()}>
           <Icon name={icons.shuffle}/><span>"New pattern"</span>
         </button>
         <button class="ghost" on.click={@is_helping = true}>

@@ -3,6 +3,7 @@ import icons { Icon }
 import ./game
 import ./kolam { Choice }
 import ./sight { Pace }
+import ./sweeping
 
 pub view Controls() {
   <section class="stack" aria-label="Your part">
@@ -23,7 +24,7 @@ pub view Controls() {
       <button disabled={game.gaps_left == 0} on.click={game.cross_the_rest()}>
         <Icon name={icons.x}/>"Cross the rest"
       </button>
-      <button disabled={not game.can_start_over} on.click={game.start_over()}>
+      <button disabled={not game.can_start_over} on.click={sweeping.start_over()}>
         <Icon name={icons.rotate_ccw}/>"Start over"
       </button>
     </div>

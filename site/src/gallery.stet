@@ -1,7 +1,10 @@
 // The lessons, as a row of tiles. Each is bare dots until its kolam has been finished.
+import ./autosave
+import ./dealer
 import ./game
 import ./lessons { Lesson, Pattern }
 import ./strokes
+import ./sweeping
 import ./wording
 
 pub view Gallery() {
@@ -26,7 +29,7 @@ view Tile(lesson: Lesson) {
   live title = wording.title(lessons.symmetry_of(lesson))
   live seed = game.shown_doorstep.finished.get(lesson)?.seed
   live has_flower = game.shown_doorstep.has_flower(lesson)
-  live has_work = game.has_work_waiting(lesson)
+  live has_work = dealer.waiting_round(lesson, autosave.own_version) is not none
   live state = if @has_flower {
     ", finished with a flower"
   } else if @seed is none {
@@ -39,7 +42,7 @@ view Tile(lesson: Lesson) {
     class="tile plain"
     aria-label="Lesson {lesson}: {@title}{@state}{if @has_work { ", one in progress" } else { "" }}"
     aria-current={if lesson == game.pattern.lesson { "step" }}
-    on.click={game.open_lesson(lesson)}
+    on.click={sweeping.open_lesson(lesson)}
   >
     <svg viewBox={strokes.view_box(@grid)} aria-hidden="true">
       if @seed is some(seed) {

@@ -1,19 +1,15 @@
-// The round that's being played.
-import widgets/dialog
+// The round that's on the board, and what the learner can do to it.
 import ./bookmark { Bookmark }
 import ./dealer
 import ./doorstep { Doorstep }
 import ./flower
 import ./grid { Point }
 import ./kolam { Choice }
-import ./lessons { Lesson }
 import ./loops
-import ./practice
 import ./progress
 import ./record { Record }
 import ./review
 import ./round { Round }
-import ./symmetry { Symmetry }
 
 pub var round = first_round()
 
@@ -29,6 +25,7 @@ pub live stage = @round.stage
 pub live can_earn_flower = @round.can_earn_flower()
 pub live can_undo = @round.can_undo()
 pub live can_start_over = @round.can_start_over()
+pub live bookmark = @round.bookmark()
 pub live puzzle = @attempt.puzzle
 pub live gaps_left = @attempt.open_gaps().size
 
@@ -57,28 +54,6 @@ pub live shown_record = if @stage == :drawing { @record_before_drawing } else { 
 
 // The loops are drawn together, so the longest one sets the time.
 pub live drawing_time = 1.5s + 25ms * (@lines.map(line => line.size).max() else 0)
-
-live bookmark = @round.bookmark()
-
-// This round as it stands on the shelf. It's the only bookmark that this tab may take down.
-var shelved = progress.bookmark_of(@round.pattern)
-
-// The round when it was last opened or saved. Until it changes, it's still the same version.
-var settled = @bookmark
-
-task keep_bookmark {
-  restart on @bookmark
-
-  // Opening a kolam isn't playing it, so that only saves a deal that a reload couldn't find again.
-  can_be_found = @shelved is not none or dealer.linked_pattern() is not none
-  if @bookmark == @settled and can_be_found { return }
-  @shelved = progress.save_version(@shelved, @bookmark)
-  @settled = @bookmark
-}
-
-pub fn has_work_waiting(lesson: Lesson) -> Bool {
-  dealer.waiting_round(lesson, @shelved) is not none
-}
 
 pub fn choose(gap: Point, choice: Choice?) { @round.choose(gap, choice) }
 
@@ -115,74 +90,14 @@ pub fn mend() {
   review.reset()
 }
 
-// Goes back to the lesson's unfinished kolam if it has one, and otherwise deals a new pattern.
-pub action open_lesson(lesson: Lesson) {
-  skip if running
-
-  if not await may_sweep() { return }
-  waiting = dealer.waiting_round(lesson, @shelved)
-  start(waiting else Bookmark { pattern: dealer.another_pattern(lesson, @puzzle) })
+// sweeping.stet asks the learner before it calls either of these, and app.stet claims that it does.
+pub fn start(from: Bookmark) {
+  @round = Round(from)
+  review.reset()
 }
 
-pub action new_pattern() {
-  skip if running
-
-  if not await may_sweep() { return }
-  start(Bookmark {
-    pattern: dealer.another_pattern(@pattern.lesson, @puzzle),
-    is_practice: @is_practice,
-  })
-}
-
-// This always deals a new pattern, so any work that's waiting in the lesson stays on its tile.
-pub action start_practice(except: Symmetry? = none) {
-  skip if running
-
-  if not await may_sweep() { return }
-  lesson = practice.next_lesson(progress.record, except)
-  start(Bookmark { pattern: dealer.another_pattern(lesson, @puzzle), is_practice: true })
-}
-
-// The round stays on the board, so its link stays too, and keep_bookmark saves it as usual.
-pub action start_over() {
-  skip if running
-
-  // It saves nothing itself, so it's no try and leaves the doorstep alone.
-  claim never uses Storage
-
-  if not await agrees_to_sweep() { return }
+pub fn start_over() {
   @round.start_over()
   @times_started_over += 1
-  present_round()
-}
-
-// A kolam that's still being drawn is marked first, since only a wrong one has anything to lose.
-fn may_sweep() -> Bool {
-  end_drawing()
-  if @is_marked_finished or @attempt.choices.is_empty() { return true }
-  await agrees_to_sweep()
-}
-
-fn agrees_to_sweep() -> Bool {
-  await dialog.confirm(
-    "Sweep this kolam away?",
-    detail: "It isn't finished, and the gaps that you've filled will be lost.",
-    accept: "Sweep it away",
-    decline: "Keep going",
-  )
-}
-
-fn start(from: Bookmark) {
-  dealer.forget_link()
-  @round = Round(from)
-  progress.replace_bookmark(@shelved, copy from)
-  @shelved = from
-  @settled = @bookmark
-  present_round()
-}
-
-fn present_round() {
   review.reset()
-  Window.focus("symmetry")
-  Window.scroll_to("top")
 }

@@ -11,6 +11,7 @@ import ./marks { Mark }
 import ./progress
 import ./review
 import ./sharing { Sharing }
+import ./sweeping
 import ./wording
 
 pub view Drawing() {
@@ -42,7 +43,7 @@ pub view Outcome(drawn: Kolam) {
         if progress.record.is_all_steady() {
           <p class="success steady">"All four are steady."</p>
         }
-        <button class="primary" on.click={game.start_practice(except: game.puzzle.symmetry)}>
+        <button class="primary" on.click={sweeping.start_practice(except: game.puzzle.symmetry)}>
           "Keep practicing"
         </button>
       } else {
@@ -54,7 +55,7 @@ pub view Outcome(drawn: Kolam) {
       <Compare/>
       <Explanation drawn={drawn}/>
       <button class="primary" on.click={mend()}>"Mend it"</button>
-      <button class="again" on.click={game.start_over()}>"Start over"</button>
+      <button class="again" on.click={sweeping.start_over()}>"Start over"</button>
     }
   </section>
 }
@@ -75,10 +76,10 @@ view Onward() {
   live was_wrong = progress.record.grade_of(game.pattern) is some(:mixed_up | :slipped)
 
   if @was_wrong {
-    <button class="primary" on.click={game.new_pattern()}>"Try another like it"</button>
+    <button class="primary" on.click={sweeping.new_pattern()}>"Try another like it"</button>
   }
   if @next is some(next) {
-    <button class="onward" class.primary={not @was_wrong} on.click={game.open_lesson(next)}>
+    <button class="onward" class.primary={not @was_wrong} on.click={sweeping.open_lesson(next)}>
       "Go on to lesson {next}"
     </button>
   } else {

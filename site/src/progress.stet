@@ -24,12 +24,13 @@ live first_shelf = Shelf(if @lone_bookmark.value is some(bookmark) { [bookmark] 
 live saved_shelf = storage.slot("kolam.shelf", @first_shelf)
 pub live bookmarks = @saved_shelf.value.bookmarks
 
-pub fn replace_bookmark(before: Bookmark?, after: Bookmark?) {
-  @saved_shelf.change(it => it.replace(before, after))
+// autosave.stet says when each of these two is used.
+pub fn save_same_version(before: Bookmark?, after: Bookmark) {
+  @saved_shelf.change(it => it.replace(before, copy after))
 }
 
-// Saves a round that has changed as a new version, and returns that.
-pub fn save_version(before: Bookmark?, changed: Bookmark?) -> Bookmark? {
+// Returns the version that it saved, which is none for a round that's finished.
+pub fn save_new_version(before: Bookmark?, changed: Bookmark?) -> Bookmark? {
   @saved_shelf.change(it => {
     after = if changed is some(bookmark) { some(it.new_version(bookmark)) } else { none }
     it.replace(before, after)

@@ -2,6 +2,7 @@
 import icons { Icon }
 import ./game
 import ./record { Grade }
+import ./sweeping
 import ./symmetry { Symmetry }
 import ./wording
 
@@ -9,7 +10,7 @@ pub view Scorecard() {
   <section class="record" aria-labelledby="record">
     <header>
       <h2 id="record">"Your record"</h2>
-      <button on.click={game.start_practice()}><Icon name={icons.target}/>"Practice"</button>
+      <button on.click={sweeping.start_practice()}><Icon name={icons.target}/>"Practice"</button>
     </header>
     if game.shown_record.is_all_steady() {
       <p class="success">"All four are steady."</p>
