@@ -3,12 +3,13 @@ import ./autosave
 import ./dealer
 import ./game
 import ./lessons { Lesson, Pattern }
+import ./results
 import ./strokes
 import ./sweeping
 import ./wording
 
 pub view Gallery() {
-  live finished = game.shown_doorstep.finished
+  live finished = results.shown.doorstep.finished
 
   <nav aria-label="Lessons">
     <header>
@@ -27,8 +28,8 @@ pub view Gallery() {
 view Tile(lesson: Lesson) {
   live grid = lessons.grid_of(lesson)
   live title = wording.title(lessons.symmetry_of(lesson))
-  live seed = game.shown_doorstep.finished.get(lesson)?.seed
-  live has_flower = game.shown_doorstep.has_flower(lesson)
+  live seed = results.shown.doorstep.finished.get(lesson)?.seed
+  live has_flower = results.shown.doorstep.has_flower(lesson)
   live has_work = dealer.waiting_round(lesson, autosave.own_version) is not none
   live state = if @has_flower {
     ", finished with a flower"

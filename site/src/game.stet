@@ -1,13 +1,12 @@
 // The round that's on the board, and what the learner can do to it.
 import ./bookmark { Bookmark }
 import ./dealer
-import ./doorstep { Doorstep }
 import ./flower
 import ./grid { Point }
 import ./kolam { Choice }
 import ./loops
 import ./progress
-import ./record { Record }
+import ./results
 import ./review
 import ./round { Round }
 
@@ -40,18 +39,6 @@ pub live is_marked_finished = @stage == :marked and @round.finished() is not non
 var times_started_over = 0
 pub live deal = (@pattern, @times_started_over)
 
-// A hand-in is saved before its line is drawn, and nothing may give the verdict away meanwhile.
-var doorstep_before_drawing = Doorstep()
-var record_before_drawing = Record()
-
-pub live shown_doorstep = if @stage == :drawing {
-  @doorstep_before_drawing
-} else {
-  progress.doorstep
-}
-
-pub live shown_record = if @stage == :drawing { @record_before_drawing } else { progress.record }
-
 // The loops are drawn together, so the longest one sets the time.
 pub live drawing_time = 1.5s + 25ms * (@lines.map(line => line.size).max() else 0)
 
@@ -69,8 +56,7 @@ pub fn end_fade() { @round.end_fade() }
 
 pub fn hand_in() {
   if @stage != :filling { return }
-  @doorstep_before_drawing = progress.doorstep
-  @record_before_drawing = progress.record
+  results.hold_for_drawing()
   @round.hand_in(flower.is_ruled_out_at_hand_in(@round.pattern))
   progress.save_hand_in(@round)
   if Window.matches_media("(prefers-reduced-motion)") { end_drawing() }

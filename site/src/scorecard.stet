@@ -1,7 +1,7 @@
 // The learner's record, with a row of tries for each symmetry.
 import icons { Icon }
-import ./game
 import ./record { Grade }
+import ./results
 import ./sweeping
 import ./symmetry { Symmetry }
 import ./wording
@@ -12,7 +12,7 @@ pub view Scorecard() {
       <h2 id="record">"Your record"</h2>
       <button on.click={sweeping.start_practice()}><Icon name={icons.target}/>"Practice"</button>
     </header>
-    if game.shown_record.is_all_steady() {
+    if results.shown.record.is_all_steady() {
       <p class="success">"All four are steady."</p>
     }
     <dl>
@@ -27,7 +27,7 @@ pub view Scorecard() {
 }
 
 view Row(symmetry: Symmetry) {
-  live tries = game.shown_record.row(symmetry)
+  live tries = results.shown.record.row(symmetry)
 
   <div>
     <dt>{wording.title(symmetry)}</dt>
@@ -43,7 +43,7 @@ view Row(symmetry: Symmetry) {
           }
         </ol>
       }
-      if game.shown_record.is_steady(symmetry) { <span class="badge success">"Steady"</span> }
+      if results.shown.record.is_steady(symmetry) { <span class="badge success">"Steady"</span> }
     </dd>
   </div>
 }
