@@ -9,7 +9,7 @@ import ./sweeping
 import ./wording
 
 pub view Gallery() {
-  live finished = results.shown.doorstep.finished
+  live finished = results.doorstep.finished
 
   <nav aria-label="Lessons">
     <header>
@@ -28,8 +28,8 @@ pub view Gallery() {
 view Tile(lesson: Lesson) {
   live grid = lessons.grid_of(lesson)
   live title = wording.title(lessons.symmetry_of(lesson))
-  live seed = results.shown.doorstep.finished.get(lesson)?.seed
-  live has_flower = results.shown.doorstep.has_flower(lesson)
+  live seed = results.doorstep.finished.get(lesson)?.seed
+  live has_flower = results.doorstep.has_flower(lesson)
   live has_work = dealer.waiting_round(lesson, autosave.own_version) is not none
   live state = if @has_flower {
     ", finished with a flower"

@@ -5,11 +5,15 @@ import ./game
 import ./progress
 import ./record { Record }
 
-pub data Results { doorstep: Doorstep, record: Record }
+data Results { doorstep: Doorstep, record: Record }
 
-live latest = Results { doorstep: progress.doorstep, record: progress.record }
-var before_drawing = Results { doorstep: Doorstep(), record: Record() }
+var before_drawing: Results? = none
+live held = if game.stage == :drawing { @before_drawing } else { none }
 
-pub live shown = if game.stage == :drawing { @before_drawing } else { @latest }
+// These stay apart, or a change to the doorstep would sort a long record into rows again.
+pub live doorstep = @held?.doorstep else progress.doorstep
+pub live record = @held?.record else progress.record
 
-pub fn hold_for_drawing() { @before_drawing = @latest }
+pub fn hold_for_drawing() {
+  @before_drawing = Results { doorstep: progress.doorstep, record: progress.record }
+}

@@ -12,7 +12,7 @@ pub view Scorecard() {
       <h2 id="record">"Your record"</h2>
       <button on.click={sweeping.start_practice()}><Icon name={icons.target}/>"Practice"</button>
     </header>
-    if results.shown.record.is_all_steady() {
+    if results.record.is_all_steady() {
       <p class="success">"All four are steady."</p>
     }
     <dl>
@@ -27,7 +27,7 @@ pub view Scorecard() {
 }
 
 view Row(symmetry: Symmetry) {
-  live tries = results.shown.record.row(symmetry)
+  live tries = results.record.row(symmetry)
 
   <div>
     <dt>{wording.title(symmetry)}</dt>
@@ -43,7 +43,7 @@ view Row(symmetry: Symmetry) {
           }
         </ol>
       }
-      if results.shown.record.is_steady(symmetry) { <span class="badge success">"Steady"</span> }
+      if results.record.is_steady(symmetry) { <span class="badge success">"Steady"</span> }
     </dd>
   </div>
 }
