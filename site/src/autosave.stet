@@ -1,10 +1,10 @@
-// When the round on the board is saved to the shelf. There are two times:
+// Decides when the round on the board is saved to the shelf. There are two times:
 //
-// - When it isn't as it could be found again, `save_changes` saves it as a new version.
+// - When it differs from what could be found again, `save_changes` saves it as a new version.
 // - When a button has put it on the board, `save_arrival` saves it as it is.
 //
-// So a reload or a link saves nothing, and doesn't count as play. Nor does a second look or a wrong
-// hand-in, since neither changes the round's bookmark.
+// So opening a saved kolam or a link saves nothing, and doesn't count as play. Nor does "Look
+// again" or a wrong hand-in, since neither changes the round's bookmark.
 import ./bookmark { Bookmark }
 import ./dealer
 import ./game
@@ -30,9 +30,9 @@ task save_changes {
   @findable = game.bookmark
 }
 
-// This takes the place of the round that left the board, and gets no new number. Work from a tile
-// has to keep the one that it has, by which another tab that shows it names it. A new deal has no
-// work for a number to protect.
+// The round takes the place of the one that left the board, and gets no new number. Work from a
+// tile has to keep its number, since another tab may show that version too, and must still be able
+// to replace it. A new deal has no work for a number to protect.
 pub fn save_arrival(arrived: Bookmark) {
   progress.save_same_version(@own_version, arrived)
   @own_version = arrived
